@@ -1,0 +1,54 @@
+// Squares, compass directions and rectangles. North is up, and (0, 0) is the top left square.
+
+pub table Direction | dx: Int | dy: Int | letter: Str {
+  north             | 0       | -1      | "n"
+  east              | 1       | 0       | "e"
+  south             | 0       | 1       | "s"
+  west              | -1      | 0       | "w"
+}
+
+pub fn Direction.opposite(self) -> Direction {
+  match self {
+    :north => :south
+    :east => :west
+    :south => :north
+    :west => :east
+  }
+}
+
+pub data Spot { x: Int, y: Int }
+
+pub fn Spot.toward(self, direction: Direction) -> Spot {
+  Spot { x: @x + direction.dx, y: @y + direction.dy }
+}
+
+// A rectangle, which includes all four of its edges.
+pub data Area { left: Int, top: Int, right: Int, bottom: Int }
+
+pub fn Area.has(self, spot: Spot) -> Bool {
+  @left <= spot.x <= @right and @top <= spot.y <= @bottom
+}
+
+// Lists the squares in reading order.
+pub fn Area.spots(self) -> List<Spot> {
+  var spots = List<Spot>()
+  for y in @top..=@bottom {
+    for x in @left..=@right { spots.push(Spot { x, y }) }
+  }
+
+  spots
+}
+
+test "a step and its opposite cancel out" {
+  direction = each(Direction.all)
+  start = Spot { x: 3, y: 5 }
+  expect start.toward(direction) != start
+  expect start.toward(direction).toward(direction.opposite()) == start
+}
+
+test "an area has just the squares that it lists" {
+  area = Area { left: 1, top: 2, right: 3, bottom: 3 }
+  spot = Spot { x: each(0..5), y: each(0..5) }
+  expect area.spots().size == 6
+  expect area.has(spot) == area.spots().has(spot)
+}
