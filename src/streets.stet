@@ -38,6 +38,7 @@ pub proof fn garlands_decide_where_a_dog_fits(garlands: Size, more: Size, number
 }
 
 pub type Streets { pub readonly columns: Size, pub readonly rows: Size, tiles: List<Tile> }
+  claim @tiles.size == @columns * @rows
 
 pub fn Streets.solid(columns: Size, rows: Size) -> Streets {
   Streets { columns, rows, tiles: List.filled(columns * rows, Tile.wall) }

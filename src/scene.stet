@@ -1,0 +1,118 @@
+// The rules of the game: where everyone and every garland is, and what one move does to that.
+import ./grid { Direction, Spot }
+import ./streets { Streets, Tile, width_with }
+
+pub type Move = walk(Direction) | wriggle(Direction) | wait | sleep
+
+pub type Refusal =
+  | no_room(tile: Tile, width: Int)
+  | nothing_to_shed
+  | not_a_bed
+  | shy_dogs_waiting
+  | asleep
+
+pub data ShyDog { den: Spot, gap: Spot, has_garland: Bool = false }
+
+pub data Scene {
+  dog: Spot,
+  facing: Direction,
+  worn: Size = 0,
+  is_asleep: Bool = false,
+  ground: List<Spot> = [],  // This has an entry for each garland, so a heap repeats its spot.
+  shy_dogs: List<ShyDog> = [],
+}
+
+pub fn Scene.width(self) -> Int { width_with(@worn) }
+
+pub fn Scene.shy_dogs_waiting(self) -> Int { @shy_dogs.count(shy => not shy.has_garland) }
+
+pub fn Scene.heap_size(self, spot: Spot) -> Int { @ground.count(garland => garland == spot) }
+
+pub spec fn Scene.all_garlands(self) -> Int {
+  @worn + @ground.size + @shy_dogs.count(shy => shy.has_garland)
+}
+
+pub spec fn keep_their_garlands(before: [ShyDog], after: [ShyDog]) -> Bool {
+  after.size == before.size and every i in 0..before.size {
+    if before[i].has_garland { after[i].has_garland }
+  }
+}
+
+// Returns the scene one turn later, or fails with a Refusal.
+pub fn Scene.after(self, streets: Streets, move: Move) -> Scene {
+  // Garlands never vanish, and none appears from nowhere.
+  claim if succeeds { result.all_garlands() == @all_garlands() }
+
+  // No shy dog ever loses a garland, and the dog can't settle until each has one.
+  claim if succeeds { keep_their_garlands(@shy_dogs, result.shy_dogs) }
+  claim if succeeds and result.is_asleep {
+    every shy in result.shy_dogs { shy.has_garland }
+  }
+
+  // Once they all have one, nothing keeps the dog from its bed.
+  claim if move is :sleep and not @is_asleep and streets.at(@dog) is :bed {
+    if @shy_dogs.all(shy => shy.has_garland) { succeeds and result.is_asleep }
+  }
+
+  // The dog is never wedged where it doesn't fit.
+  claim if succeeds and streets.at(@dog).admits(@width()) {
+    streets.at(result.dog).admits(result.width())
+  }
+
+  if @is_asleep { fail Refusal.asleep }
+  var next = self
+  match move {
+    :walk(direction) => next.walk(streets, direction)
+    :wriggle(direction) => next.wriggle(streets, direction)
+    :wait => {}
+    :sleep => next.lie_down(streets)
+  }
+
+  next
+}
+
+fn Scene.walk(edit self, streets: Streets, direction: Direction) {
+  @step(streets, direction)
+  @facing = direction
+  @nose(streets, direction)
+}
+
+// The dog backs out of one garland, and ends up facing it.
+fn Scene.wriggle(edit self, streets: Streets, direction: Direction) {
+  if @worn == 0 { fail Refusal.nothing_to_shed }
+  @worn -= 1
+  @ground.push(@dog)
+  @step(streets, direction)
+  @facing = direction.opposite()
+}
+
+fn Scene.lie_down(edit self, streets: Streets) {
+  if @shy_dogs.any(shy => not shy.has_garland) { fail Refusal.shy_dogs_waiting }
+  if streets.at(@dog) is not :bed { fail Refusal.not_a_bed }
+  @is_asleep = true
+}
+
+fn Scene.step(edit self, streets: Streets, direction: Direction) {
+  target = @dog.toward(direction)
+  tile = streets.at(target)
+  if not tile.admits(@width()) { fail Refusal.no_room(tile, @width()) }
+  @dog = target
+}
+
+// Pushes along whatever lies on the square that the dog has just walked onto. What can't go any
+// further stays where it is, under the dog, so a garland never blocks the way.
+fn Scene.nose(edit self, streets: Streets, direction: Direction) {
+  here = @dog
+  top = @ground.find(here) else return
+  ahead = here.toward(direction)
+  match streets.at(ahead) {
+    :lane | :courtyard | :bed | :gate | :alley(_) =>
+      @ground = @ground.map(garland => if garland == here { ahead } else { garland })
+    :gap => {
+      taker = @shy_dogs.find_where(shy => shy.gap == ahead and not shy.has_garland) else return
+      @shy_dogs[taker].has_garland = true
+      _ = @ground.remove(top)
+    }
+    :wall | :den | :door(_) => {}  // A front door has a high step.
+  }
+}

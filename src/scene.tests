@@ -1,0 +1,54 @@
+import ./sketches { at, sketch }
+
+const east = Move.walk(:east)
+const back_west = Move.wriggle(:west)
+
+test "the dog walks along lanes, and not into walls or gaps" {
+  scene = sketch(".@").after([:walk(:west)])
+  expect scene.dog == at(0) and scene.facing == :west
+  expect sketch("@#").after([east]) fails :no_room(:wall, 1)
+  expect sketch("@:d").after([east]) fails :no_room(:gap, 1)
+}
+
+test "only a bare dog fits under a gate, and only a wide one is waved through a door" {
+  expect sketch("@=").after([east]).dog == at(1)
+  expect sketch("@=", worn: 1).after([east]) fails :no_room(:gate, 2)
+  expect sketch("@+", worn: 2).after([east]).dog == at(1)
+  expect sketch("@+", worn: 1).after([east]) fails :no_room(:door(3), 2)
+}
+
+test "wriggling leaves one garland in front of the dog" {
+  scene = sketch(".@", worn: 2).after([back_west])
+  expect scene == Scene { dog: at(0), facing: :east, worn: 1, ground: [at(1)] }
+  expect sketch(".@").after([back_west]) fails :nothing_to_shed
+}
+
+test "wriggling needs room behind, at the dog's new width" {
+  expect sketch("#@", worn: 1).after([back_west]) fails :no_room(:wall, 1)
+  expect sketch("+@", worn: 2).after([back_west]) fails :no_room(:door(3), 2)
+  expect sketch("=@", worn: 1).after([back_west]).dog == at(0)
+}
+
+test "garlands are nosed into a heap, and under a gate" {
+  expect sketch("@**=.").after([east, east, east]).ground == [at(4), at(4)]
+}
+
+test "the dog steps over a garland that's against a wall or a doorstep" {
+  scene = sketch(each("@*#", "@*+")).after([east])
+  expect scene.dog == at(1) and scene.ground == [at(1)]
+}
+
+test "a shy dog takes one garland from a heap, and never a second" {
+  lane = sketch("@**:d")
+  scene = lane.after([east, east])
+  expect scene.shy_dogs_waiting() == 0 and scene.ground == [at(2)]
+  expect lane.after([east, east, :walk(:west), east]) == scene
+}
+
+test "the dog sleeps only in bed, once every shy dog has a garland" {
+  lane = sketch("z@:d", worn: 1)
+  expect lane.after([back_west, :sleep]) fails :shy_dogs_waiting
+  expect lane.after([back_west, east, :sleep]) fails :not_a_bed
+  expect lane.after([back_west, east, :walk(:west), :sleep]).is_asleep
+  expect lane.after([back_west, east, :walk(:west), :sleep, :wait]) fails :asleep
+}

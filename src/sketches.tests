@@ -1,0 +1,48 @@
+// Small neighborhoods for tests, drawn with one character to a square:
+//
+//   # wall    . lane     , courtyard   z bed   @ the dog, facing east   * a garland
+//   = gate    ) an alley of width 2    + a front door for width 3
+//   : a gap, whose shy dog (d) is to its east
+import ./grid { Spot }
+import ./scene { Move, Scene, ShyDog }
+import ./streets { Streets, Tile }
+
+pub data Sketch { streets: Streets, scene: Scene }
+
+table tile_for(symbol: u8) -> Tile {
+  '#'  => :wall
+  ','  => :courtyard
+  'z'  => :bed
+  '='  => :gate
+  ')'  => :alley(2)
+  '+'  => :door(3)
+  ':'  => :gap
+  'd'  => :den
+  else => :lane
+}
+
+pub fn sketch(picture: Str, worn: Size = 0) -> Sketch {
+  rows = picture.lines()
+  var streets = Streets.solid(rows[0].size, rows.size)
+  var scene = Scene { dog: Spot { x: 0, y: 0 }, facing: :east, worn }
+  for spot in streets.area().spots() {
+    symbol = rows[spot.y][spot.x]
+    streets.set(spot, tile_for(symbol))
+    match symbol {
+      '@' => scene.dog = spot
+      '*' => scene.ground.push(spot)
+      ':' => scene.shy_dogs.push(ShyDog { gap: spot, den: spot.toward(:east) })
+      else => {}
+    }
+  }
+
+  Sketch { streets, scene }
+}
+
+pub fn Sketch.after(self, moves: [Move]) -> Scene {
+  var scene = @scene
+  for move in moves { scene = scene.after(@streets, move) }
+  scene
+}
+
+pub fn at(x: Int, y: Int = 0) -> Spot { Spot { x, y } }
