@@ -22,12 +22,27 @@ pub fn Spot.toward(self, direction: Direction) -> Spot {
   Spot { x: @x + direction.dx, y: @y + direction.dy }
 }
 
+// Counts the steps between two squares, as if there were no walls.
+pub fn Spot.distance(self, other: Spot) -> Int { (@x - other.x).abs() + (@y - other.y).abs() }
+
+// Points along the axis on which the goal is further away. Returns none at the goal.
+pub fn Spot.direction_to(self, goal: Spot) -> Direction? {
+  if self == goal { return none }
+  if (goal.x - @x).abs() >= (goal.y - @y).abs() {
+    if goal.x > @x { :east } else { :west }
+  } else {
+    if goal.y > @y { :south } else { :north }
+  }
+}
+
 // A rectangle, which includes all four of its edges.
 pub data Area { left: Int, top: Int, right: Int, bottom: Int }
 
 pub fn Area.has(self, spot: Spot) -> Bool {
   @left <= spot.x <= @right and @top <= spot.y <= @bottom
 }
+
+pub fn Area.center(self) -> Spot { Spot { x: (@left + @right) / 2, y: (@top + @bottom) / 2 } }
 
 // Lists the squares in reading order.
 pub fn Area.spots(self) -> List<Spot> {

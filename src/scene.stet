@@ -1,11 +1,13 @@
 // The rules of the game: where everyone and every garland is, and what one move does to that.
 import ./grid { Direction, Spot }
+import ./neighbors { Neighbor, Person }
 import ./streets { Streets, Tile, width_with }
 
 pub type Move = walk(Direction) | wriggle(Direction) | wait | sleep
 
 pub type Refusal =
   | no_room(tile: Tile, width: Int)
+  | in_the_way(Person)
   | nothing_to_shed
   | not_a_bed
   | shy_dogs_waiting
@@ -20,6 +22,7 @@ pub data Scene {
   is_asleep: Bool = false,
   ground: List<Spot> = [],  // This has an entry for each garland, so a heap repeats its spot.
   shy_dogs: List<ShyDog> = [],
+  neighbors: List<Neighbor> = [],
 }
 
 pub fn Scene.width(self) -> Int { width_with(@worn) }
@@ -29,7 +32,14 @@ pub fn Scene.shy_dogs_waiting(self) -> Int { @shy_dogs.count(shy => not shy.has_
 pub fn Scene.heap_size(self, spot: Spot) -> Int { @ground.count(garland => garland == spot) }
 
 pub spec fn Scene.all_garlands(self) -> Int {
-  @worn + @ground.size + @shy_dogs.count(shy => shy.has_garland)
+  @worn
+    + @ground.size
+    + @shy_dogs.count(shy => shy.has_garland)
+    + @neighbors.sum(neighbor => neighbor.basket)
+}
+
+pub spec fn Scene.is_nobody_underfoot(self) -> Bool {
+  every neighbor in @neighbors { neighbor.spot != @dog }
 }
 
 pub spec fn keep_their_garlands(before: [ShyDog], after: [ShyDog]) -> Bool {
@@ -59,6 +69,9 @@ pub fn Scene.after(self, streets: Streets, move: Move) -> Scene {
     streets.at(result.dog).admits(result.width())
   }
 
+  // The dog steps on nobody, and nobody steps on the dog.
+  claim if succeeds and @is_nobody_underfoot() { result.is_nobody_underfoot() }
+
   if @is_asleep { fail Refusal.asleep }
   var next = self
   match move {
@@ -68,7 +81,14 @@ pub fn Scene.after(self, streets: Streets, move: Move) -> Scene {
     :sleep => next.lie_down(streets)
   }
 
+  next.be_approached(streets)
   next
+}
+
+fn Scene.be_approached(edit self, streets: Streets) {
+  claim @worn == old @worn or streets.at(@dog) is :courtyard
+
+  for edit neighbor in @neighbors { @worn += neighbor.take_turn(streets, @dog) }
 }
 
 fn Scene.walk(edit self, streets: Streets, direction: Direction) {
@@ -96,6 +116,10 @@ fn Scene.step(edit self, streets: Streets, direction: Direction) {
   target = @dog.toward(direction)
   tile = streets.at(target)
   if not tile.admits(@width()) { fail Refusal.no_room(tile, @width()) }
+  if @neighbors.first_where(neighbor => neighbor.spot == target) is some(blocker) {
+    fail Refusal.in_the_way(blocker.person)
+  }
+
   @dog = target
 }
 

@@ -52,3 +52,14 @@ test "the dog sleeps only in bed, once every shy dog has a garland" {
   expect lane.after([back_west, east, :walk(:west), :sleep]).is_asleep
   expect lane.after([back_west, east, :walk(:west), :sleep, :wait]) fails :asleep
 }
+
+test "being honored makes the dog wider" {
+  yard = sketch("@,,,,,").and_neighbor(:kamala, basket: 2, left: 1, right: 5)
+  expect yard.after([:wait]).width() == 1
+  expect yard.after([east]).width() == 3
+}
+
+test "the dog neither walks nor backs into anyone" {
+  yard = sketch("@,,,").and_neighbor(:hajurama, basket: 1, left: 1, right: 3)
+  expect yard.after([east, each(east, Move.wriggle(:east))]) fails :in_the_way(:hajurama)
+}

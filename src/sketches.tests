@@ -3,7 +3,8 @@
 //   # wall    . lane     , courtyard   z bed   @ the dog, facing east   * a garland
 //   = gate    ) an alley of width 2    + a front door for width 3
 //   : a gap, whose shy dog (d) is to its east
-import ./grid { Spot }
+import ./grid { Area, Spot }
+import ./neighbors { Neighbor, Person }
 import ./scene { Move, Scene, ShyDog }
 import ./streets { Streets, Tile }
 
@@ -37,6 +38,14 @@ pub fn sketch(picture: Str, worn: Size = 0) -> Sketch {
   }
 
   Sketch { streets, scene }
+}
+
+// Adds a neighbor, in the middle of a courtyard that runs from `left` to `right` in every row.
+pub fn Sketch.and_neighbor(self, person: Person, basket: Size, left: Int, right: Int) -> Sketch {
+  yard = Area { ..@streets.area(), left, right }
+  var next = self
+  next.scene.neighbors.push(Neighbor { person, yard, spot: yard.center(), basket })
+  next
 }
 
 pub fn Sketch.after(self, moves: [Move]) -> Scene {
