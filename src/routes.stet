@@ -1,0 +1,86 @@
+// Finds a way from a scene to bed. It plays by the real rules, so each route that it finds works.
+// To be quick, it skips some moves and some scenes, so it can miss a route, or a shorter one.
+import ./grid { Direction, Spot }
+import ./scene { Move, Scene }
+import ./streets { Streets }
+
+// Says whether every move is allowed, and the dog ends up asleep.
+pub fn ends_in_sleep(streets: Streets, start: Scene, route: [Move]) -> Bool {
+  var scene = start
+  for move in route {
+    scene = scene.after(streets, move) catch _ { return false }
+  }
+
+  scene.is_asleep
+}
+
+// The search treats scenes with the same outline as one. An outline leaves out the garlands that
+// are out of the dog's reach, and the neighbors who are only walking home.
+data Outline { dog: Spot, worn: Size, pursuer: (Spot, Bool)?, flags: Int }
+
+fn outline(streets: Streets, scene: Scene) -> Outline {
+  var flags = 0, pursuer: (Spot, Bool)? = none
+  for shy in scene.shy_dogs { add_flag(edit flags, shy.has_garland) }
+  for neighbor in scene.neighbors {
+    add_flag(edit flags, neighbor.basket > 0)
+    if neighbor.is_after(streets, scene.dog) { pursuer = (neighbor.spot, neighbor.is_resting) }
+  }
+
+  for direction in Direction.all {
+    add_flag(edit flags, scene.ground.has(scene.dog.toward(direction)))
+  }
+
+  Outline { dog: scene.dog, worn: scene.worn, pursuer, flags }
+}
+
+fn add_flag(edit flags: Int, is_set: Bool) {
+  flags = flags * 2 + if is_set { 1 } else { 0 }
+}
+
+const all_moves: List<Move> = Direction.all.map(direction => Move.walk(direction))
+  + Direction.all.map(direction => Move.wriggle(direction))
+  + [Move.wait, Move.sleep]
+
+// The search only sheds a garland at an opening that's too narrow, straight ahead or behind.
+fn is_worth_trying(streets: Streets, scene: Scene, move: Move) -> Bool {
+  :wriggle(backward) = move else return true
+  [backward, backward.opposite()].any(direction => {
+    tile = streets.at(scene.dog.toward(direction))
+    tile is :gap | :gate | :alley(_) and not tile.admits(scene.width())
+  })
+}
+
+// The last move of a route, and where to find the one before it.
+data Footprint { move: Move, previous: Size? }
+
+fn retrace(footprints: [Footprint], last: Size) -> List<Move> {
+  var route = List<Move>(), next: Size? = last
+  while next is some(at) {
+    route.push(footprints[at].move)
+    next = footprints[at].previous
+  }
+
+  route.reversed()
+}
+
+pub fn find_route(streets: Streets, start: Scene) -> List<Move>? {
+  var seen = Set.of([outline(streets, start)]), footprints = List<Footprint>()
+  var queue = Deque<(Scene, Size?)>()
+  queue.push_back((start, none))
+  while queue.pop_front() is some((scene, previous)) {
+    for move in all_moves {
+      if not is_worth_trying(streets, scene, move) { continue }
+      next = scene.after(streets, move) catch _ { continue }
+      key = outline(streets, next)
+      if seen.has(key) and not next.is_asleep { continue }
+      seen.add(key)
+
+      latest = footprints.size
+      footprints.push(Footprint { move, previous })
+      if next.is_asleep { return retrace(footprints, latest) }
+      queue.push_back((next, latest))
+    }
+  }
+
+  none
+}
