@@ -1,0 +1,81 @@
+// Draws the map, with three characters to a square so that each opening can show its width.
+import ./grid { Direction, Spot }
+import ./scene { Scene }
+import ./streets { Streets, Tile }
+
+pub const legend = """
+  @1  you, and your width         K2  a neighbor, with 2 garlands to give
+  =1= a gate: width 1 only        )2( an alley: width 2 or less
+  +3+ a front door: 3 or more     :0: a gap: only a garland fits
+   d  a shy dog, (d) if honored    *  a garland, or *2 a heap    zZz bed
+  """
+
+fn symbol(tile: Tile) -> Text {
+  match tile {
+    :wall => "███"
+    :lane | :den => "   "
+    :courtyard => " . "
+    :bed => "zZz"
+    :gate => "=1="
+    :alley(widest) => "){widest}("
+    :door(narrowest) => "+{narrowest}+"
+    :gap => ":0:"
+  }
+}
+
+fn square(streets: Streets, scene: Scene, spot: Spot) -> Text {
+  tile = streets.at(spot)
+  heap = scene.heap_size(spot)
+  underfoot = if heap > 0 { "*" } else { " " }
+  if spot == scene.dog { return "{underfoot}@{scene.width()}" }
+
+  if scene.neighbors.first_where(neighbor => neighbor.spot == spot) is some(who) {
+    basket: Text = if who.basket > 0 { "{who.basket}" } else { " " }
+    return "{underfoot}{who.person.initial}{basket}"
+  }
+
+  if scene.shy_dogs.first_where(shy => shy.den == spot) is some(resident) {
+    return if resident.has_garland { "(d)" } else { " d " }
+  }
+
+  if heap == 0 { return symbol(tile) }
+
+  // A garland mustn't hide the bed, or an opening's width.
+  if tile is not :lane and tile is not :courtyard { return "*{symbol(tile)[1..]}" }
+  if heap == 1 { " * " } else { " *{heap}" }
+}
+
+pub fn map_lines(streets: Streets, scene: Scene) -> List<Text> {
+  List.filled_by(streets.rows, y => {
+    List.filled_by(streets.columns, x => square(streets, scene, Spot { x, y })).join("")
+  })
+}
+
+fn describe_opening(tile: Tile) -> Text? {
+  match tile {
+    :gate => "a gate, for width 1"
+    :alley(widest) => "an alley, for width {widest} or less"
+    :door(narrowest) => "a front door, for width {narrowest} or more"
+    :gap => "a gap, width 0, for a garland only"
+    :wall | :lane | :courtyard | :bed | :den => none
+  }
+}
+
+// Accounts for every garland, and spells out the openings beside the dog. That includes any that
+// it's standing in, whose number it hides on the map.
+pub fn status_lines(streets: Streets, scene: Scene) -> List<Text> {
+  unspent = scene.neighbors.sum(neighbor => neighbor.basket)
+  delivered = scene.shy_dogs.size - scene.shy_dogs_waiting()
+  var lines: List<Text> = [
+    "Width {scene.width()}, facing {scene.facing}. Garlands: {scene.worn} worn, {unspent} to come, "
+      + "{scene.ground.size} loose, {delivered}/{scene.shy_dogs.size} on shy dogs.",
+  ]
+
+  if describe_opening(streets.at(scene.dog)) is some(opening) { lines.push("Here: {opening}.") }
+  for direction in Direction.all {
+    opening = describe_opening(streets.at(scene.dog.toward(direction))) else continue
+    lines.push("To the {direction}: {opening}.")
+  }
+
+  lines
+}

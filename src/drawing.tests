@@ -1,0 +1,32 @@
+import ./sketches { at, sketch }
+
+test "each thing has its symbol" {
+  lane = sketch("#z@*=)+,,,:d", worn: 1).and_neighbor(:kamala, basket: 2, left: 7, right: 9)
+  expect map_lines(lane.streets, lane.scene) == ["███zZz @2 * =1=)2(+3+ .  K2 . :0: d "]
+}
+
+test "garlands on the ground hide no width, and nothing hides them" {
+  var lane = sketch("z@.=)+,:d").and_neighbor(:kamala, basket: 0, left: 6, right: 6)
+  lane.scene.ground = [0, 1, 2, 2, 3, 4, 5, 6].map(x => at(x))
+  lane.scene.shy_dogs[0].has_garland = true
+  expect map_lines(lane.streets, lane.scene) == ["*Zz*@1 *2*1=*2(*3+*K :0:(d)"]
+}
+
+test "the status gives the dog's width, and that of the opening that it hides" {
+  lane = sketch("@)+", worn: 1)
+  expect status_lines(lane.streets, lane.after([:walk(:east)])) == [
+    "Width 2, facing east. Garlands: 1 worn, 0 to come, 0 loose, 0/0 on shy dogs.",
+    "Here: an alley, for width 2 or less.",
+    "To the east: a front door, for width 3 or more.",
+  ]
+}
+
+test "the numbers on the map decide where the dog fits" {
+  var lane = sketch("@.", worn: each(0..8))
+  lane.streets.set(at(1), each(Tile.gate, :gap, :alley(2), :alley(7), :door(3), :door(5)))
+  row = map_lines(lane.streets, lane.scene)[0]
+  (dog, opening) = (row[2], row[4])
+  looks_passable = if row[5] == '+' { dog >= opening } else { dog <= opening }
+  is_passable = (lane.after([:walk(:east)]).dog == at(1)) catch _ { false }
+  expect is_passable == looks_passable
+}
