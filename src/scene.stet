@@ -73,7 +73,7 @@ pub fn Scene.after(self, streets: Streets, move: Move) -> Scene {
   claim if succeeds and @is_nobody_underfoot() { result.is_nobody_underfoot() }
 
   if @is_asleep { fail Refusal.asleep }
-  var next = self
+  var next = copy self
   match move {
     :walk(direction) => next.walk(streets, direction)
     :wriggle(direction) => next.wriggle(streets, direction)

@@ -4,6 +4,7 @@
 //   = gate    ) an alley of width 2    + a front door for width 3
 //   : a gap, whose shy dog (d) is to its east
 import ./grid { Area, Spot }
+import ./neighborhood { Neighborhood }
 import ./neighbors { Neighbor, Person }
 import ./scene { Move, Scene, ShyDog }
 import ./streets { Streets, Tile }
@@ -55,3 +56,9 @@ pub fn Sketch.after(self, moves: [Move]) -> Scene {
 }
 
 pub fn at(x: Int, y: Int = 0) -> Spot { Spot { x, y } }
+
+// A gate, an aunt with three garlands, a bed behind a front door, and a shy dog.
+pub fn small_neighborhood() -> Neighborhood {
+  place = sketch("@=,,,..:d\nz+,,,####").and_neighbor(:kamala, basket: 3, left: 2, right: 4)
+  Neighborhood.of(place.streets, place.scene) else panic("it can be finished")
+}
