@@ -1,0 +1,69 @@
+// Reads what the player types.
+import ./grid { Direction }
+
+// A wriggle with no direction goes backward, and a nose with none goes forward.
+pub type Command =
+  | walk(Direction)
+  | wriggle(Direction?)
+  | nose(Direction?)
+  | wait
+  | sleep
+  | undo(count: Int)
+  | restart
+  | look
+  | help
+  | quit
+
+pub const summary = """
+  n e s w      Walk. Run steps together, as in nnee.
+  wriggle [w]  Back out of one garland, straight back or the way you say (b).
+  nose [e]     Push a garland along. Walking into it does the same.
+  wait         Let them come to you (z).
+  sleep        Lie down, once you're on the bed.
+  undo [5]     Take back one move, or several (u). restart takes back all.
+  Also look, help and quit. Join commands with commas: ee, wriggle, nose
+  """
+
+// Returns none unless the whole line makes sense, so that a typo never runs half of a plan.
+pub fn parse(line: Str) -> List<Command>? {
+  var commands = List<Command>()
+  for phrase in line.lower_ascii().split(',') { commands += try parse_phrase(phrase) }
+  commands
+}
+
+fn parse_phrase(phrase: Str) -> List<Command>? {
+  command: Command = match phrase.words().list() {
+    [] | ["look" | "l"] => :look
+    ["wriggle" | "b"] => :wriggle(none)
+    ["wriggle" | "b", way] => :wriggle(try parse_direction(way))
+    ["nose"] => :nose(none)
+    ["nose", way] => :nose(try parse_direction(way))
+    ["wait" | "z"] => :wait
+    ["sleep"] | ["lie", "down"] => :sleep
+    ["undo" | "u"] => :undo(1)
+    ["undo" | "u", digits] => :undo(try parse_count(digits))
+    ["restart"] => :restart
+    ["help" | "?"] => :help
+    ["quit" | "q"] => :quit
+    [word] => return parse_steps(word)
+    else => return none
+  }
+
+  [command]
+}
+
+fn parse_count(digits: Str) -> Int? {
+  count = try digits.to_int()
+  if count >= 1 { count } else { none }
+}
+
+fn parse_direction(word: Str) -> Direction? {
+  Direction.all.first_where(direction => word == direction.name or word == direction.letter)
+}
+
+fn parse_steps(word: Str) -> List<Command>? {
+  if parse_direction(word) is some(direction) { return [Command.walk(direction)] }
+  var steps = List<Command>()
+  for letter in word.chars { steps.push(:walk(try parse_direction("{letter}"))) }
+  steps
+}

@@ -1,0 +1,21 @@
+test "steps can be spelled out, or run together" {
+  expect parse(each("n", "north", "  NORTH ")) == [Command.walk(:north)]
+  expect parse("sew") == [Command.walk(:south), :walk(:east), :walk(:west)]
+}
+
+test "commas join commands" {
+  expect parse("wriggle, e") == [Command.wriggle(none), :walk(:east)]
+  expect parse("b e,nose west, z") == [Command.wriggle(:east), :nose(:west), :wait]
+  expect parse("u, undo 12, lie down") == [Command.undo(1), :undo(12), :sleep]
+}
+
+test "an empty line looks around" { expect parse("") == [Command.look] }
+
+test "one mistake spoils the whole line" {
+  mistake = each("bark", "nnx", "né", "wriggle up", "undo 0", "undo -1", "undo x", "wait a bit")
+  expect parse("n, {mistake}") is none
+}
+
+test "any line is either refused or means something" (line: Text) {
+  if parse(line) is some(commands) { expect not commands.is_empty() }
+}
