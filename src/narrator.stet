@@ -1,0 +1,106 @@
+// Writes the log, which takes the dog as seriously as the dog does.
+import ./neighbors { Person }
+import ./scene { Move, Refusal, Scene }
+import ./streets { Streets, Tile }
+
+pub const opening = "It is Kukur Tihar, when all Kathmandu honors its dogs, by which it presumably "
+  + "means you. You had plans to sleep. But behind the gaps in these walls live shy dogs whom "
+  + "everyone has missed, and you find you cannot settle until each has a garland."
+
+table ceremony(person: Person) -> Str {
+  :kamala   => "Aunt Kamala has never lost a dog yet."
+  :sarita   => "Aunt Sarita arrives. You decide that you had summoned her."
+  :maya     => "Aunt Maya calls you the best dog. You admire her research."
+  :tara     => "Aunt Tara adds a red tika. You offer your good side."
+  :ram      => "Uncle Ram bows. You let him know that he may rise."
+  :bina     => "Little Bina has practiced all week. You are her masterpiece."
+  :hajurama => "Hajurama has seen ninety Tihars, all leading up to you."
+}
+
+fn approach(person: Person) -> Text {
+  match person.pace {
+    :brisk => "{person.title} hurries over with marigolds. Word has got out."
+    :stately => "{person.title} approaches slowly, as one does a monument."
+    :seated => "{person.title} stays seated, marigolds ready. Overcome, no doubt."
+  }
+}
+
+table delivery(still_waiting: Int) -> Str {
+  0    => "The last shy dog puts it on, and sits up very straight. You have saved Tihar. Now, bed."
+  1    => "Behind the wall, a tail begins to thump. You have always been good with the public."
+  else => "A small nose draws it in. You wish to remain anonymous, and wait to be recognized."
+}
+
+// Tells what happened in one turn. An uneventful step gets no lines.
+pub fn narrate(streets: Streets, before: Scene, move: Move, after: Scene) -> List<Text> {
+  deeds: List<Text> = match move {
+    :walk(_) => passing(streets.at(after.dog)) + nosing(before, after)
+    :wriggle(_) => ["You wriggle backward out of a garland. It is a kind of abdication."]
+    :wait => ["You make yourself available."]
+    :sleep => ["You turn around three times and lie down. The festival may now conclude."]
+  }
+
+  deeds + attentions(streets, before, after)
+}
+
+fn passing(tile: Tile) -> List<Text> {
+  match tile {
+    :gate => ["You slide under the gate, incognito."]
+    :alley(_) => ["The alley is just able to contain your importance."]
+    :door(_) => ["You are waved through the front door. They must have been waiting all year."]
+    :bed => ["A mat in the sun, clearly put here for you. You could sleep."]
+    :wall | :lane | :courtyard | :gap | :den => []
+  }
+}
+
+fn nosing(before: Scene, after: Scene) -> List<Text> {
+  if after.shy_dogs_waiting() < before.shy_dogs_waiting() {
+    ["You nose a garland through the gap. {delivery(after.shy_dogs_waiting())}"]
+  } else if after.ground.has(after.dog) {
+    ["The marigolds will go no farther that way. You stand over them, as intended."]
+  } else if before.ground.has(after.dog) {
+    ["You nose the marigolds along. It is technically a procession."]
+  } else {
+    []
+  }
+}
+
+fn attentions(streets: Streets, before: Scene, after: Scene) -> List<Text> {
+  var lines = List<Text>()
+  var was_honored = before.neighbors.any(neighbor => neighbor.basket == 0)
+  for i, neighbor in after.neighbors {
+    earlier = before.neighbors[i]
+    if neighbor.basket < earlier.basket {
+      var honors = "You have been honored."
+      for _ in neighbor.basket..earlier.basket {
+        if was_honored { honors += " Again." }
+        was_honored = true
+      }
+
+      lines.push(ceremony(neighbor.person))
+      lines.push(honors)
+    } else if neighbor.is_after(streets, after.dog) and not earlier.is_after(streets, before.dog) {
+      lines.push(approach(neighbor.person))
+    }
+  }
+
+  lines
+}
+
+pub fn excuse(refusal: Refusal) -> Text {
+  match refusal {
+    :no_room(:gate, width) => "The gate has room for width 1, and you are {width}. Such is fame."
+    :no_room(:alley(widest), width) =>
+      "The alley is {widest} wide, and you are {width}. It was built for lesser dogs."
+    :no_room(:door(narrowest), width) =>
+      "This door is for dogs of width {narrowest} or more. At {width}, you go unrecognized."
+    :no_room(:gap, _) =>
+      "The gap is 0 wide: only a garland fits. Wriggle away from it, then nose one through."
+    :no_room(_, _) => "The wall has not been told who you are."
+    :in_the_way(person) => "{person.title} is there. You graciously leave them the spot."
+    :nothing_to_shed => "You have no garland on. The rest is all you."
+    :not_a_bed => "Here? A dog of your standing requires the bed (zZz)."
+    :shy_dogs_waiting => "You cannot settle while a shy dog has no garland. It all falls to you."
+    :asleep => "You are asleep, and not receiving. You can undo, restart or quit."
+  }
+}

@@ -1,0 +1,35 @@
+import ./sketches { Sketch, sketch }
+
+const east = Move.walk(:east)
+
+fn last_turn(place: Sketch, moves: [Move]) -> List<Text> {
+  last = moves.size - 1
+  narrate(place.streets, place.after(moves[..last]), moves[last], place.after(moves))
+}
+
+test "every honor after the first is an Again" {
+  yards = sketch("@,,,.,,,\n.,,,.,,,")
+    .and_neighbor(:hajurama, basket: 1, left: 1, right: 3)
+    .and_neighbor(:kamala, basket: 2, left: 5, right: 7)
+  expect last_turn(yards, [east]) == [ceremony(:hajurama), "You have been honored."]
+  expect last_turn(yards, [east, :walk(:south), east, east, east, east])
+    == [ceremony(:kamala), "You have been honored. Again. Again."]
+}
+
+test "a neighbor's approach is announced once" {
+  yard = sketch("@,,,,,,,,,").and_neighbor(:ram, basket: 1, left: 1, right: 9)
+  expect last_turn(yard, [east]) == ["Uncle Ram approaches slowly, as one does a monument."]
+  expect last_turn(yard, [east, east]).is_empty()
+}
+
+test "the log says what became of a nosed garland" {
+  expect last_turn(sketch("@*."), [east])[0].contains("procession")
+  expect last_turn(sketch("@*#"), [east])[0].contains("no farther")
+  expect last_turn(sketch("@**:d"), [east, east])[0].contains("The last shy dog")
+}
+
+test "a refusal gives both widths" {
+  expect excuse(:no_room(:alley(2), 4)).starts_with("The alley is 2 wide, and you are 4.")
+  expect excuse(:no_room(:door(3), 2)).contains("width 3 or more. At 2,")
+  expect excuse(:no_room(:gate, 5)).contains("width 1, and you are 5.")
+}
