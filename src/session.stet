@@ -1,0 +1,126 @@
+// The conversation with the player: a line comes in, and lines go out.
+import unicode/wrapping
+import ./commands { Command }
+import ./drawing
+import ./game { Game }
+import ./grid { Direction }
+import ./narrator
+import ./neighborhood { Neighborhood }
+import ./scene { Move }
+
+const line_width = 78.0
+
+const advice = """
+  Get a garland to each shy dog, then sleep on the bed. To deliver one, stand
+  beside the gap, wriggle away from it, and nose the garland through.
+  Neighbors come for you inside their courtyards. Once beside you, they hang
+  all they have on you, and each garland adds 1 to your width. One that you
+  shed stays off, since a dog of your standing does not garland itself. So
+  choose who catches you, and when.
+  """
+
+pub type Session { game: Game, pub readonly has_quit: Bool = false }
+
+// What the commands on one line have to say. One that can't be done cancels the rest of the line.
+data Reply {
+  log: List<Text> = [],
+  shows_map: Bool = false,
+  shows_help: Bool = false,
+  is_cut_short: Bool = false,
+}
+
+fn Reply.stop(edit self, reason: Str) {
+  @log.push(reason)
+  @is_cut_short = true
+}
+
+pub fn Session.new(place: Neighborhood) -> Session { Session { game: Game(place) } }
+
+pub fn Session.greeting(self, seed: Int) -> Text {
+  paragraphs([
+    "SUFFICIENTLY BLESSED DOG, neighborhood {seed}",
+    wrap([narrator.opening]),
+    drawing.legend,
+    @view(),
+    "Type n, e, s or w to walk (or several, as in nnee), or help.",
+  ])
+}
+
+pub fn Session.respond(edit self, line: Str) -> Text {
+  wishes = commands.parse(line)
+    else return paragraphs(["You do not know that trick, and it is beneath you. Try help."])
+
+  var reply = Reply {}
+  for command in wishes {
+    @obey(command, edit reply)
+    if reply.is_cut_short { break }
+  }
+
+  var parts = List<Text>()
+  if reply.shows_help { parts += [advice, drawing.legend, commands.summary] }
+  if reply.shows_map { parts.push(@view()) }
+  reply.log.dedup()
+  if not reply.log.is_empty() { parts.push(wrap(reply.log)) }
+  paragraphs(parts)
+}
+
+fn Session.obey(edit self, command: Command, edit reply: Reply) {
+  facing = @game.now.scene.facing
+  match command {
+    :walk(direction) => @play(:walk(direction), edit reply)
+    :wriggle(direction) => @play(:wriggle(direction else facing.opposite()), edit reply)
+    :nose(direction) => @nose(direction else facing, edit reply)
+    :wait => @play(:wait, edit reply)
+    :sleep => @play(:sleep, edit reply)
+    :undo(count) => @undo(count, edit reply)
+    :restart => {
+      @game.restart()
+      reply.log.push("That was a rehearsal.")
+      reply.shows_map = true
+    }
+    :look => reply.shows_map = true
+    :help => reply.shows_help = true
+    :quit => {
+      @has_quit = true
+      reply.stop("You withdraw from public life. Kathmandu will have to manage.")
+    }
+  }
+}
+
+fn Session.play(edit self, move: Move, edit reply: Reply) {
+  before = @game.now.scene
+  @game.play(move) catch refusal { return reply.stop(narrator.excuse(refusal)) }
+  reply.log += narrator.narrate(@game.place.streets, before, move, @game.now.scene)
+  reply.shows_map = true
+}
+
+fn Session.nose(edit self, direction: Direction, edit reply: Reply) {
+  if @game.now.scene.heap_size(@game.now.scene.dog.toward(direction)) == 0 {
+    return reply.stop("There is no garland to the {direction}. You meant to sniff there anyway.")
+  }
+
+  @play(:walk(direction), edit reply)
+}
+
+fn Session.undo(edit self, count: Int, edit reply: Reply) {
+  var undone = 0
+  while undone < count and @game.undo() { undone += 1 }
+  if undone == 0 {
+    return reply.stop("There is nothing to undo. Your record is spotless.")
+  }
+
+  reply.log.push("You have {undone.with_noun("move", "moves")} struck from the record.")
+  reply.shows_map = true
+}
+
+fn Session.view(self) -> Text {
+  streets = @game.place.streets
+  scene = @game.now.scene
+  (drawing.map_lines(streets, scene) + drawing.status_lines(streets, scene)).join("\n")
+}
+
+fn wrap(log: [Text]) -> Text {
+  log.flat_map(entry => wrapping.at_spaces(entry, line_width, word => F64(word.size))).join("\n")
+}
+
+fn paragraphs(parts: [Text]) -> Text { parts.join("\n\n") + "\n" }

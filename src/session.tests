@@ -1,0 +1,48 @@
+import ./sketches { at, small_neighborhood }
+
+fn session_after(line: Str) -> Session {
+  var session = Session(small_neighborhood())
+  _ = session.respond(line)
+  session
+}
+
+test "a move prints the map, the status and the log" {
+  var session = session_after("e")
+  expect session.respond("e") == """
+       =1= @4 K  .       :0: d\u{20}
+    zZz+3+ .  .  . ████████████
+    Width 4, facing east. Garlands: 3 worn, 0 to come, 0 loose, 0/1 on shy dogs.
+    To the west: a gate, for width 1.
+
+    Aunt Kamala has never lost a dog yet.
+    You have been honored. Again. Again.
+
+    """
+}
+
+test "a refused move cancels the rest of the line, and a typo cancels all of it" {
+  expect session_after(each("ene", "e, nose, e", "e, wriggle, e")).game.now.turns == 1
+  expect session_after("e, bark").game.now.turns == 0
+}
+
+test "a plain wriggle goes backward, and a plain nose goes forward" {
+  scene = session_after("eeseenee, wriggle, nose").game.now.scene
+  expect scene.dog == at(6) and scene.worn == 2 and scene.shy_dogs_waiting() == 0
+}
+
+test "undo takes back as many moves as there are" {
+  var session = session_after("ees")
+  expect session.respond("undo").contains("1 move struck")
+  expect session.respond("undo 99").contains("2 moves struck")
+  expect session.respond("undo") == "There is nothing to undo. Your record is spotless.\n"
+  expect session_after("ees, restart, undo") == session_after("ees")
+}
+
+test "looking and asking for help take no time" {
+  expect session_after("e, look, help") == session_after("e")
+}
+
+test "nothing happens after quit" {
+  session = session_after("quit, e")
+  expect session.has_quit and session.game.now.turns == 0
+}
