@@ -6,6 +6,7 @@ import ./game { Game }
 import ./grid { Direction }
 import ./narrator
 import ./neighborhood { Neighborhood }
+import ./report
 import ./scene { Move }
 
 const line_width = 78.0
@@ -61,6 +62,13 @@ pub fn Session.respond(edit self, line: Str) -> Text {
   if reply.shows_map { parts.push(@view()) }
   reply.log.dedup()
   if not reply.log.is_empty() { parts.push(wrap(reply.log)) }
+  if reply.shows_map and @game.now.scene.is_asleep {
+    parts.push(report.closing_report(@game))
+    if not @has_quit {
+      parts.push("Type quit to leave it at that, or undo or restart to get up.")
+    }
+  }
+
   paragraphs(parts)
 }
 

@@ -46,3 +46,11 @@ test "nothing happens after quit" {
   session = session_after("quit, e")
   expect session.has_quit and session.game.now.turns == 0
 }
+
+test "sleep brings the closing report, and even that can be undone" {
+  in_bed = session_after("eeseenee, wriggle, nose, wwswwww")
+  var session = copy in_bed
+  expect session.respond("sleep").contains("Minutes slept: 462\n")
+  expect not session.respond("undo").contains("CLOSING REPORT")
+  expect session == in_bed
+}
