@@ -10,6 +10,7 @@ pub type Command =
   | sleep
   | undo(count: Int)
   | restart
+  | hint
   | look
   | help
   | quit
@@ -21,6 +22,7 @@ pub const summary = """
   wait         Let them come to you (z).
   sleep        Lie down, once you're on the bed.
   undo [5]     Take back one move, or several (u). restart takes back all.
+  hint         Think of what to do next, or how far to undo.
   Also look, help and quit. Join commands with commas: ee, wriggle, nose
   """
 
@@ -43,6 +45,7 @@ fn parse_phrase(phrase: Str) -> List<Command>? {
     ["undo" | "u"] => :undo(1)
     ["undo" | "u", digits] => :undo(try parse_count(digits))
     ["restart"] => :restart
+    ["hint"] => :hint
     ["help" | "?"] => :help
     ["quit" | "q"] => :quit
     [word] => return parse_steps(word)

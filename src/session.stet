@@ -4,6 +4,7 @@ import ./commands { Command }
 import ./drawing
 import ./game { Game }
 import ./grid { Direction }
+import ./hints { Guide }
 import ./narrator
 import ./neighborhood { Neighborhood }
 import ./report
@@ -20,7 +21,7 @@ const advice = """
   choose who catches you, and when.
   """
 
-pub type Session { game: Game, pub readonly has_quit: Bool = false }
+pub type Session { game: Game, guide: Guide, pub readonly has_quit: Bool = false }
 
 // What the commands on one line have to say. One that can't be done cancels the rest of the line.
 data Reply {
@@ -35,7 +36,9 @@ fn Reply.stop(edit self, reason: Str) {
   @is_cut_short = true
 }
 
-pub fn Session.new(place: Neighborhood) -> Session { Session { game: Game(place) } }
+pub fn Session.new(place: Neighborhood) -> Session {
+  Session { game: Game(place), guide: Guide(place) }
+}
 
 pub fn Session.greeting(self, seed: Int) -> Text {
   paragraphs([
@@ -86,6 +89,7 @@ fn Session.obey(edit self, command: Command, edit reply: Reply) {
       reply.log.push("That was a rehearsal.")
       reply.shows_map = true
     }
+    :hint => reply.log.push(@guide.advise(@game).message())
     :look => reply.shows_map = true
     :help => reply.shows_help = true
     :quit => {

@@ -39,7 +39,7 @@ test "undo takes back as many moves as there are" {
 }
 
 test "looking and asking for help take no time" {
-  expect session_after("e, look, help") == session_after("e")
+  expect session_after("e, look, help, hint") == session_after("e")
 }
 
 test "nothing happens after quit" {

@@ -57,7 +57,7 @@ pub fn Sketch.after(self, moves: [Move]) -> Scene {
 
 pub fn at(x: Int, y: Int = 0) -> Spot { Spot { x, y } }
 
-// A gate, an aunt with three garlands, a bed behind a front door, and a shy dog.
+// A gate, an aunt with three garlands, a shy dog, and a front door that leads back to the bed.
 pub fn small_neighborhood() -> Neighborhood {
   place = sketch("@=,,,..:d\nz+,,,####").and_neighbor(:kamala, basket: 3, left: 2, right: 4)
   Neighborhood.of(place.streets, place.scene) else panic("it can be finished")

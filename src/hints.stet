@@ -1,0 +1,85 @@
+// Advises a player who is lost, or who may be stuck.
+import ./game { Game }
+import ./neighborhood { Neighborhood }
+import ./routes { find_route }
+import ./scene { Move, Scene }
+import ./streets { Streets }
+
+pub type Hint = go(List<Move>) | undo(count: Int) | keep_sleeping
+
+// Remembers the route that it last advised. A fresh search from partway along a route could miss
+// the rest of it, and a player who follows the hints should never be sent back.
+pub type Guide { start: Scene, route: List<Move> }
+
+pub fn Guide.new(place: Neighborhood) -> Guide { Guide { start: place.start, route: place.route } }
+
+pub fn Guide.advise(edit self, game: Game) -> Hint {
+  scene = game.now.scene
+  if scene.is_asleep { return :keep_sleeping }
+  route = @route_from(game.place.streets, scene) else return :undo(@moves_to_undo(game))
+  :go(first_errand(game.place.streets, scene, route))
+}
+
+fn Guide.route_from(edit self, streets: Streets, scene: Scene) -> List<Move>? {
+  var along = @start
+  for i, move in @route {
+    if along == scene { return copy @route[i..] }
+    along = follow(streets, along, move)
+  }
+
+  @route = try find_route(streets, scene)
+  @start = scene
+  @route
+}
+
+// Bisects between now, which has no known route, and the start, which always has one.
+fn Guide.moves_to_undo(edit self, game: Game) -> Int {
+  var too_few = 0, enough: Int = game.now.turns
+  while enough - too_few > 1 {
+    count = (too_few + enough) / 2
+    earlier = game.past[game.past.size - count].scene
+    if @route_from(game.place.streets, earlier) is none { too_few = count } else { enough = count }
+  }
+
+  enough
+}
+
+// A hint only gives away the route as far as the next honor or delivery.
+fn first_errand(streets: Streets, start: Scene, route: [Move]) -> List<Move> {
+  var scene = start
+  for i, move in route {
+    next = follow(streets, scene, move)
+    if next.worn > scene.worn or next.shy_dogs != scene.shy_dogs { return copy route[..i + 1] }
+    scene = next
+  }
+
+  copy route
+}
+
+fn follow(streets: Streets, scene: Scene, move: Move) -> Scene {
+  scene.after(streets, move) catch _ { panic("every move of a route is allowed") }
+}
+
+// What follows the colon can be typed just as it is.
+pub fn Hint.message(self) -> Text {
+  match self {
+    :go(moves) => "It comes to you, entirely unaided: {spell(moves)}"
+    :undo(count) => "You see no way to bed from here, and blame the city. Try: undo {count}"
+    :keep_sleeping => "You are asleep. It cannot be improved upon."
+  }
+}
+
+fn spell(moves: [Move]) -> Text {
+  var line = ""
+  for i, move in moves {
+    if i > 0 and not (move is :walk(_) and moves[i - 1] is :walk(_)) { line += ", " }
+    match move {
+      :walk(direction) => line += direction.letter
+      :wriggle(direction) => line += "wriggle {direction.letter}"
+      :wait => line += "wait"
+      :sleep => line += "sleep"
+    }
+  }
+
+  line
+}

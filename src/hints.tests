@@ -1,0 +1,54 @@
+import random
+import ./grid { Direction }
+import ./neighborhood
+import ./sketches { sketch, small_neighborhood }
+
+// Takes one hint, and returns it.
+fn take_hint(edit game: Game, edit guide: Guide) -> Hint {
+  hint = guide.advise(game)
+  match hint {
+    :go(moves) => for move in moves { game.play(move) }
+    :undo(count) => for _ in 0..count { expect game.undo() }
+    :keep_sleeping => {}
+  }
+
+  hint
+}
+
+test "hints give the route away one errand at a time" {
+  var game = Game(small_neighborhood()), guide = Guide(game.place)
+  for errand in ["ee", "seenee, wriggle w, e", "wwswwww, sleep"] {
+    expect take_hint(edit game, edit guide).message()
+      == "It comes to you, entirely unaided: {errand}"
+  }
+
+  expect guide.advise(game) == :keep_sleeping
+}
+
+test "a stuck dog is sent back to just before its mistake" {
+  // After the delivery, the dog needs both of its other garlands for the front door.
+  lane = sketch("z+.@:d", worn: 3)
+  place = Neighborhood.of(lane.streets, lane.scene) else panic("it can be finished")
+  var game = Game(place), guide = Guide(place)
+  _ = take_hint(edit game, edit guide)
+  for move in [Move.wriggle(:west), :wait, :wait] { game.play(move) }
+  expect guide.advise(game) == :undo(3)
+}
+
+test "after any blundering, the hints lead to bed, and only the first can be an undo" {
+  set_time_limit(120s)
+  for seed in 0..8 {
+    var game = Game(neighborhood.generate(seed)), guide = Guide(game.place), rng = random.new(seed)
+    for _ in 0..seed % 4 { _ = take_hint(edit game, edit guide) }
+    for _ in 0..150 {
+      way = Direction.all[rng.below(4)]
+      game.play(if rng.below(40) == 0 { :wriggle(way) } else { :walk(way) }) catch _ {}
+    }
+
+    _ = take_hint(edit game, edit guide)
+
+    // There are four neighbors, three shy dogs and one bed to go to.
+    for _ in 0..8 { expect take_hint(edit game, edit guide) is not :undo(_) }
+    expect game.now.scene.is_asleep
+  }
+}

@@ -1,0 +1,46 @@
+#!/usr/bin/env python3
+"""Plays the built program through pipes, a line at a time, by typing what its hints say."""
+import os
+import re
+import signal
+import subprocess
+
+UNKNOWN = "You do not know that trick"
+STATUS = re.compile(r"Width (\d), .* (\d) worn, (\d) to come, (\d) loose, (\d)/3 on shy dogs")
+
+
+def say(game, line):
+    """Types a line, and then some nonsense, whose reply marks the end of the line's own."""
+    game.stdin.write(line + "\nbark\n")
+    game.stdin.flush()
+    reply = ""
+    while not (printed := game.stdout.readline()).startswith(UNKNOWN):
+        assert printed, "the game ended early"
+        assert len(printed) <= 80, printed
+        reply += printed
+    return reply
+
+
+def play(seed, opening="look"):
+    command = [os.environ["PROGRAM"], str(seed)]
+    pipe = subprocess.PIPE
+    with subprocess.Popen(command, stdin=pipe, stdout=pipe, encoding="utf-8") as game:
+        say(game, opening)
+        for _ in range(9):
+            advice = say(game, "hint").split(":")[1]
+            reply = say(game, " ".join(advice.split()))
+            width, *garlands = map(int, STATUS.search(reply).groups())
+            assert sum(garlands) == 7 and width == garlands[0] + 1, (seed, reply)
+            assert f"@{width}" in reply and reply.count(":0:") == 3, (seed, reply)
+            if "Minutes slept" in reply:
+                break
+        assert "Minutes slept" in reply and reply.count("(d)") == 3, (seed, reply)
+        game.communicate("quit\n")
+        assert game.returncode == 0
+
+
+if __name__ == "__main__":
+    signal.alarm(300)
+    for seed in [*range(40), -1, -(2**63), 2**63 - 1]:
+        play(seed)
+    play(1, opening="wait, " * 100_000 + "undo 99000, help")
