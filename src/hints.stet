@@ -60,10 +60,10 @@ fn follow(streets: Streets, scene: Scene, move: Move) -> Scene {
   scene.after(streets, move) catch _ { panic("every move of a route is allowed") }
 }
 
-// What follows the colon can be typed just as it is.
+// What follows the colon can be pasted just as it is, so it mustn't be wrapped.
 pub fn Hint.message(self) -> Text {
   match self {
-    :go(moves) => "It comes to you, entirely unaided: {spell(moves)}"
+    :go(moves) => "It comes to you, entirely unaided:\n{spell(moves)}"
     :undo(count) => "You see no way to bed from here, and blame the city. Try: undo {count}"
     :keep_sleeping => "You are asleep. It cannot be improved upon."
   }

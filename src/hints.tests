@@ -19,7 +19,7 @@ test "hints give the route away one errand at a time" {
   var game = Game(small_neighborhood()), guide = Guide(game.place)
   for errand in ["ee", "seenee, wriggle w, e", "wwswwww, sleep"] {
     expect take_hint(edit game, edit guide).message()
-      == "It comes to you, entirely unaided: {errand}"
+      == "It comes to you, entirely unaided:\n{errand}"
   }
 
   expect guide.advise(game) == :keep_sleeping

@@ -7,6 +7,8 @@ pub const opening = "It is Kukur Tihar, when all Kathmandu honors its dogs, by w
   + "means you. You had plans to sleep. But behind the gaps in these walls live shy dogs whom "
   + "everyone has missed, and you find you cannot settle until each has a garland."
 
+pub const honored = "You have been honored."
+
 table ceremony(person: Person) -> Str {
   :kamala   => "Aunt Kamala has never lost a dog yet."
   :sarita   => "Aunt Sarita arrives. You decide that you had summoned her."
@@ -28,13 +30,13 @@ fn approach(person: Person) -> Text {
 table delivery(still_waiting: Int) -> Str {
   0    => "The last shy dog puts it on, and sits up very straight. You have saved Tihar. Now, bed."
   1    => "Behind the wall, a tail begins to thump. You have always been good with the public."
-  else => "A small nose draws it in. You wish to remain anonymous, and wait to be recognized."
+  else => "A small paw draws it in. You wish to remain anonymous, and wait to be recognized."
 }
 
 // Tells what happened in one turn. An uneventful step gets no lines.
 pub fn narrate(streets: Streets, before: Scene, move: Move, after: Scene) -> List<Text> {
   deeds: List<Text> = match move {
-    :walk(_) => passing(streets.at(after.dog)) + nosing(before, after)
+    :walk(_) => passing(streets.at(after.dog), after.width()) + nosing(before, after)
     :wriggle(_) => ["You wriggle backward out of a garland. It is a kind of abdication."]
     :wait => ["You make yourself available."]
     :sleep => ["You turn around three times and lie down. The festival may now conclude."]
@@ -43,10 +45,11 @@ pub fn narrate(streets: Streets, before: Scene, move: Move, after: Scene) -> Lis
   deeds + attentions(streets, before, after)
 }
 
-fn passing(tile: Tile) -> List<Text> {
+fn passing(tile: Tile, width: Int) -> List<Text> {
   match tile {
     :gate => ["You slide under the gate, incognito."]
-    :alley(_) => ["The alley is just able to contain your importance."]
+    :alley(widest) if widest == width => ["The alley is just able to contain your importance."]
+    :alley(_) => ["The alley has room to spare. It was expecting more of your retinue."]
     :door(_) => ["You are waved through the front door. They must have been waiting all year."]
     :bed => ["A mat in the sun, clearly put here for you. You could sleep."]
     :wall | :lane | :courtyard | :gap | :den => []
@@ -71,7 +74,7 @@ fn attentions(streets: Streets, before: Scene, after: Scene) -> List<Text> {
   for i, neighbor in after.neighbors {
     earlier = before.neighbors[i]
     if neighbor.basket < earlier.basket {
-      var honors = "You have been honored."
+      var honors: Text = honored
       for _ in neighbor.basket..earlier.basket {
         if was_honored { honors += " Again." }
         was_honored = true

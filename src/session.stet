@@ -31,8 +31,14 @@ data Reply {
   is_cut_short: Bool = false,
 }
 
+// A long run of moves would say the same things over and over. Only honors bear repeating.
+fn Reply.tell(edit self, news: Str) {
+  entry = wrap(news)
+  if news.starts_with(narrator.honored) or not @log.has(entry) { @log.push(entry) }
+}
+
 fn Reply.stop(edit self, reason: Str) {
-  @log.push(reason)
+  @tell(reason)
   @is_cut_short = true
 }
 
@@ -43,7 +49,7 @@ pub fn Session.new(place: Neighborhood) -> Session {
 pub fn Session.greeting(self, seed: Int) -> Text {
   paragraphs([
     "SUFFICIENTLY BLESSED DOG, neighborhood {seed}",
-    wrap([narrator.opening]),
+    wrap(narrator.opening),
     drawing.legend,
     @view(),
     "Type n, e, s or w to walk (or several, as in nnee), or help.",
@@ -63,8 +69,7 @@ pub fn Session.respond(edit self, line: Str) -> Text {
   var parts = List<Text>()
   if reply.shows_help { parts += [advice, drawing.legend, commands.summary] }
   if reply.shows_map { parts.push(@view()) }
-  reply.log.dedup()
-  if not reply.log.is_empty() { parts.push(wrap(reply.log)) }
+  if not reply.log.is_empty() { parts.push(reply.log.join("\n")) }
   if reply.shows_map and @game.now.scene.is_asleep {
     parts.push(report.closing_report(@game))
     if not @has_quit {
@@ -102,12 +107,14 @@ fn Session.obey(edit self, command: Command, edit reply: Reply) {
 fn Session.play(edit self, move: Move, edit reply: Reply) {
   before = @game.now.scene
   @game.play(move) catch refusal { return reply.stop(narrator.excuse(refusal)) }
-  reply.log += narrator.narrate(@game.place.streets, before, move, @game.now.scene)
+  story = narrator.narrate(@game.place.streets, before, move, @game.now.scene)
+  for news in story { reply.tell(news) }
   reply.shows_map = true
 }
 
 fn Session.nose(edit self, direction: Direction, edit reply: Reply) {
-  if @game.now.scene.heap_size(@game.now.scene.dog.toward(direction)) == 0 {
+  scene = @game.now.scene
+  if not scene.is_asleep and scene.heap_size(scene.dog.toward(direction)) == 0 {
     return reply.stop("There is no garland to the {direction}. You meant to sniff there anyway.")
   }
 
@@ -131,8 +138,8 @@ fn Session.view(self) -> Text {
   (drawing.map_lines(streets, scene) + drawing.status_lines(streets, scene)).join("\n")
 }
 
-fn wrap(log: [Text]) -> Text {
-  log.flat_map(entry => wrapping.at_spaces(entry, line_width, word => F64(word.size))).join("\n")
+fn wrap(prose: Str) -> Text {
+  wrapping.at_spaces(prose, line_width, word => F64(word.size)).join("\n")
 }
 
 fn paragraphs(parts: [Text]) -> Text { parts.join("\n\n") + "\n" }

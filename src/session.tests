@@ -54,3 +54,13 @@ test "sleep brings the closing report, and even that can be undone" {
   expect not session.respond("undo").contains("CLOSING REPORT")
   expect session == in_bed
 }
+
+test "a run of moves doesn't repeat itself" {
+  var session = session_after("look")
+  expect session.respond("e, wait, w, e").count("under the gate") == 1
+}
+
+test "a sleeping dog makes no move" {
+  var session = session_after("eeseenee, wriggle, nose, wwswwww, sleep")
+  expect session.respond(each("e", "wriggle", "nose", "wait")).starts_with("You are asleep")
+}
