@@ -11,3 +11,17 @@
 4. I can always see my width and each gap's, and those numbers decide where I fit.
 5. I can't settle until every shy dog has a garland, and no shy dog ever loses one.
 6. Nobody gets hurt: nobody is stepped on, and I'm never wedged in a place that's too narrow for me.
+
+## Other rules
+- A neighborhood has four neighbors with seven garlands among them. The dog starts behind a gate, and the bed is behind a door for width 3.
+- A neighbor with garlands goes after the dog only inside their own courtyard, and otherwise walks back to its middle.
+- Kamala, Tara and Bina step every turn, and Sarita, Maya and Ram every other turn while they're after the dog. Hajurama stays seated.
+- A neighbor who ends a turn beside the dog, and not diagonally, gives it the whole basket.
+- Gates, alleys and doors have the same rule in both directions. A wriggle is judged at the dog's new width.
+- Garlands are nosed in a straight line, a whole heap at once. They pass gates and alleys, but not front doors. The dog steps over those that can go no farther.
+- A shy dog takes one garland, and never a second.
+- A refused move takes no time, and cancels the rest of its line. A line with an unknown command does nothing.
+- Undo counts single moves, and not lines. A restart counts as one, and sleep can be undone too, so the game waits for `quit` or the end of its input.
+- Each garland received is one blessing. Minutes slept are 480, less one for each turn, but at least 40. Undone turns don't count.
+- The search behind hints skips some possibilities. So a hint may advise an undo that a clever player could do without, and the cat's time in the report can sometimes be beaten.
+- Games aren't saved. The map needs a UTF-8 terminal.
