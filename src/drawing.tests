@@ -30,3 +30,29 @@ test "the numbers on the map decide where the dog fits" {
   is_passable = (lane.after([:walk(:east)]).dog == at(1)) catch _ { false }
   expect is_passable == looks_passable
 }
+
+test "the status spells out each kind of opening, in each direction" {
+  crossing = sketch("#=##\n+@:d\n#)##")
+  expect status_lines(crossing.streets, crossing.scene)[1..] == [
+    "To the north: a gate, for width 1.",
+    "To the east: a gap, width 0, for a garland only.",
+    "To the south: an alley, for width 2 or less.",
+    "To the west: a front door, for width 3 or more.",
+  ]
+}
+
+test "the status and the map give an opening the same number" {
+  var lane = sketch("@.")
+  lane.streets.set(at(1), each(Tile.gate, :gap, :alley(2), :alley(7), :door(3), :door(5)))
+  number = Char(map_lines(lane.streets, lane.scene)[0][4])
+  expect status_lines(lane.streets, lane.scene)[1].contains("width {number}")
+}
+
+test "the status accounts for every garland" {
+  var lane = sketch("@*****:d:d:d,,", worn: 2)
+    .and_neighbor(:kamala, basket: 3, left: 12, right: 12)
+    .and_neighbor(:ram, basket: 1, left: 13, right: 13)
+  lane.scene.shy_dogs[1].has_garland = true
+  expect status_lines(lane.streets, lane.scene)
+    == ["Width 3, facing east. Garlands: 2 worn, 4 to come, 5 loose, 1/3 on shy dogs."]
+}

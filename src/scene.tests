@@ -33,8 +33,23 @@ test "garlands are nosed into a heap, and under a gate" {
   expect sketch("@**=.").after([east, east, east]).ground == [at(4), at(4)]
 }
 
-test "the dog steps over a garland that's against a wall or a doorstep" {
-  scene = sketch(each("@*#", "@*+")).after([east])
+test "a garland is nosed onto any ground but a doorstep, whatever the dog's width" {
+  lane = sketch(each("@*.", "@*,", "@*z", "@*=", "@*)"), worn: each(0, 3))
+  expect lane.after([east]).ground == [at(2)]
+}
+
+test "a garland goes straight on, and the others stay where they are" {
+  square = sketch("..*..\n..*..\n.*@*.\n..*..\n.....")
+  expect square.after([:walk(:north)]).ground == [at(2, 0), at(2, 0), at(1, 2), at(3, 2), at(2, 3)]
+  expect square.after([:walk(:south)]).ground == [at(2, 0), at(2, 1), at(1, 2), at(3, 2), at(2, 4)]
+}
+
+test "backing over a garland doesn't push it" {
+  expect sketch(".*@", worn: 1).after([back_west]).ground == [at(1), at(2)]
+}
+
+test "the dog steps over a garland that's against a wall, a doorstep or the map's edge" {
+  scene = sketch(each("@*#", "@*+", "@*d", "@*")).after([east])
   expect scene.dog == at(1) and scene.ground == [at(1)]
 }
 
@@ -43,6 +58,11 @@ test "a shy dog takes one garland from a heap, and never a second" {
   scene = lane.after([east, east])
   expect scene.shy_dogs_waiting() == 0 and scene.ground == [at(2)]
   expect lane.after([east, east, :walk(:west), east]) == scene
+}
+
+test "a delivery takes the garland that was nosed, to the shy dog behind that gap" {
+  scene = sketch("*.:d\n@*:d").after([east])
+  expect scene.shy_dogs.map(shy => shy.has_garland) == [false, true] and scene.ground == [at(0)]
 }
 
 test "the dog sleeps only in bed, once every shy dog has a garland" {
