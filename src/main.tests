@@ -23,3 +23,33 @@ test "a seed has to be a number" with scenarios {
     expect refused.exit_code == 2 and refused.stdout == ""
   })
 }
+
+// Players pass seeds on, so a change to what a seed generates shouldn't go unnoticed.
+test "neighborhood 4 plays as README.md shows" with scenarios {
+  set_time_limit(120s)
+  with_game(() => {
+    shown = """
+      ███████████████████████████████████████████████████████████████
+      ███ .  .  .  .  .       ███ .  .  .  .  . ███ d ███         ███
+      ███ .  .  K1 .  . █████████ .  .  .  R  @4███:0:███   ███   ███
+      ███ .  .  .  .  .       ███ .  .  .  .  . ███               ███
+      ███   █████████   ███   █████████+3+███   ███)3(███   ███   ███
+      ███ .  .  .  .  . ███   )4(         ███               ███   ███
+      ███ .  .  B2 .  . ███████████████   █████████   ███   ███   ███
+      ███ .  .  .  .  . ███zZz+3+   ███   ███               ███   ███
+      ███████████████   █████████   █████████   ███   ███   █████████
+      ███   ███ d :0:   +5+ .  .  .  .  . ███   ███   ███   =1=   ███
+      ███   █████████   ███ .  .  T1 .  . █████████   ███████████████
+      ███                   .  .  .  .  . ███         )3(   :0: d ███
+      ███████████████████████████████████████████████████████████████
+      Width 4, facing north. Garlands: 3 worn, 4 to come, 0 loose, 0/3 on shy dogs.
+
+      You slide under the gate, incognito.
+      Uncle Ram approaches slowly, as one does a monument.
+      Uncle Ram bows. You let him know that he may rise.
+      You have been honored. Again. Again.
+      """
+    greeting = run_command("4").stdout
+    expect run_command("4", input: "wwnnnnwwwwnnn\n").stdout == "{greeting}{shown}\n\n"
+  })
+}

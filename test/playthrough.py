@@ -7,6 +7,7 @@ import subprocess
 
 UNKNOWN = "You do not know that trick"
 STATUS = re.compile(r"Width (\d), .* (\d) worn, (\d) to come, (\d) loose, (\d)/3 on shy dogs")
+OPENING = re.compile(r"=1=|\)\d\(|\+\d\+")
 
 
 def say(game, line):
@@ -25,6 +26,9 @@ def play(seed, opening="look"):
     command = [os.environ["PROGRAM"], str(seed)]
     pipe = subprocess.PIPE
     with subprocess.Popen(command, stdin=pipe, stdout=pipe, encoding="utf-8") as game:
+        # Besides the gate at home and the bedroom door, each of these seeds has five obstacles.
+        first_map = [row for row in say(game, "").splitlines() if row.startswith("█")][:13]
+        assert len(OPENING.findall("".join(first_map))) == 2 + 5, (seed, first_map)
         say(game, opening)
         for _ in range(9):
             advice = say(game, "hint").split(":")[1]
