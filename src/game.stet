@@ -20,6 +20,8 @@ pub fn Game.new(place: Neighborhood) -> Game {
 
 // Fails with a Refusal if the move isn't allowed, and then no turn passes.
 pub fn Game.play(edit self, move: Move) {
+  claim succeeds == (old @now.scene).allows(@place.streets, move)
+  claim if succeeds { @now.scene == (old @now.scene).after(@place.streets, move) }
   claim if fails { identical(self, old self) }
 
   scene = @now.scene.after(@place.streets, move)

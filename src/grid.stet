@@ -19,6 +19,13 @@ pub fn Direction.opposite(self) -> Direction {
 pub data Spot { x: Int, y: Int }
 
 pub fn Spot.toward(self, direction: Direction) -> Spot {
+  claim match direction {
+    :north => result.x == @x and result.y == @y - 1
+    :east => result.x == @x + 1 and result.y == @y
+    :south => result.x == @x and result.y == @y + 1
+    :west => result.x == @x - 1 and result.y == @y
+  }
+
   Spot { x: @x + direction.dx, y: @y + direction.dy }
 }
 

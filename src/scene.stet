@@ -48,8 +48,35 @@ pub spec fn keep_their_garlands(before: [ShyDog], after: [ShyDog]) -> Bool {
   }
 }
 
+spec fn Scene.has_room(self, streets: Streets, spot: Spot, width: Int) -> Bool {
+  streets.at(spot).admits(width) and every neighbor in @neighbors { neighbor.spot != spot }
+}
+
+// All that it takes for a move to be allowed. A wriggle is judged at the dog's new width.
+pub spec fn Scene.allows(self, streets: Streets, move: Move) -> Bool {
+  not @is_asleep and match move {
+    :walk(direction) => @has_room(streets, @dog.toward(direction), @worn + 1)
+    :wriggle(direction) => @worn > 0 and @has_room(streets, @dog.toward(direction), @worn)
+    :wait => true
+    :sleep => streets.at(@dog) is :bed and every shy in @shy_dogs { shy.has_garland }
+  }
+}
+
 // Returns the scene one turn later, or fails with a Refusal.
 pub fn Scene.after(self, streets: Streets, move: Move) -> Scene {
+  // A move is refused just when the map gives a reason, and otherwise goes where it says.
+  claim succeeds == @allows(streets, move)
+  claim if succeeds {
+    match move {
+      :walk(direction) | :wriggle(direction) => result.dog == @dog.toward(direction)
+      :wait | :sleep => result.dog == @dog
+    }
+  }
+
+  // The dog only falls asleep when it's told to, and only on the bed.
+  claim if succeeds { result.is_asleep == (move is :sleep) }
+  claim if succeeds and result.is_asleep { streets.at(result.dog) is :bed }
+
   // Garlands never vanish, and none appears from nowhere.
   claim if succeeds { result.all_garlands() == @all_garlands() }
 

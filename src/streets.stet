@@ -28,7 +28,11 @@ pub fn Tile.admits(self, width: Int) -> Bool {
 pub proof fn garlands_decide_where_a_dog_fits(garlands: Size, more: Size, number: Int) {
   require more > garlands
 
+  claim width_with(garlands) == 1 + garlands
   claim width_with(more) > width_with(garlands)
+  claim Tile.lane.admits(width_with(garlands))
+  claim Tile.courtyard.admits(width_with(garlands))
+  claim Tile.bed.admits(width_with(garlands))
   claim Tile.gate.admits(width_with(garlands)) == (garlands == 0)
   claim Tile.alley(number).admits(width_with(garlands)) == (garlands < number)
   claim Tile.door(number).admits(width_with(garlands)) == (garlands + 1 >= number)
