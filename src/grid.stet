@@ -32,6 +32,12 @@ pub fn Spot.toward(self, direction: Direction) -> Spot {
 // Counts the steps between two squares, as if there were no walls.
 pub fn Spot.distance(self, other: Spot) -> Int { (@x - other.x).abs() + (@y - other.y).abs() }
 
+// Says whether two squares share a side. Diagonal ones don't.
+pub spec fn Spot.is_beside(self, other: Spot) -> Bool {
+  (@x == other.x and (@y == other.y - 1 or @y == other.y + 1))
+    or (@y == other.y and (@x == other.x - 1 or @x == other.x + 1))
+}
+
 // Points along the axis on which the goal is further away. Returns none at the goal.
 pub fn Spot.direction_to(self, goal: Spot) -> Direction? {
   if self == goal { return none }

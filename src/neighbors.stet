@@ -32,8 +32,20 @@ pub fn Neighbor.take_turn(edit self, streets: Streets, dog: Spot) -> Size {
   claim @basket + result == old @basket
   claim result == 0 or streets.at(dog) is :courtyard
 
-  // Nobody steps on the dog.
+  // The whole basket is handed over just when a turn ends beside the dog, in this courtyard.
+  spec is_dog_here = (old @yard).has(dog) and streets.at(dog) is :courtyard
+  claim result == if is_dog_here and @spot.is_beside(dog) { old @basket } else { 0 }
+
+  // Nobody steps on the dog, leaves their courtyard, or takes more than one step.
   claim if old @spot != dog { @spot != dog }
+  claim @person == old @person and @yard == old @yard
+  claim if @yard.has(old @spot) { @yard.has(@spot) }
+  claim @spot == old @spot or @spot.is_beside(old @spot)
+
+  // A stately neighbor rests on every other turn of a chase, and never once the chase is off.
+  spec is_chasing = is_dog_here and old @basket > 0
+  claim @is_resting == (is_chasing and @person.pace is :stately and not old @is_resting)
+  claim if is_chasing and (old @is_resting or @person.pace is :seated) { @spot == old @spot }
 
   if not @is_after(streets, dog) {
     @is_resting = false
