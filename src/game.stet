@@ -1,6 +1,7 @@
 // A game in progress, with all that's needed to take it back.
 import ./neighborhood { Neighborhood }
-import ./scene { Move, Scene }
+import ./scene { Move, Scene, keep_their_yards }
+import ./soundness { is_sound, neighbors_stand_in_courtyards }
 
 // The scene after some number of turns.
 pub data Position { scene: Scene, turns: Size }
@@ -13,6 +14,14 @@ pub type Game {
   // However the player moves, undoes and restarts, the day's garlands are all still there.
   claim @now.scene.all_garlands() == @place.start.all_garlands()
   claim every earlier in @past { earlier.scene.all_garlands() == @place.start.all_garlands() }
+
+  // And everyone and everything is where it may be.
+  claim is_in_order(@place, @now.scene)
+  claim every earlier in @past { is_in_order(@place, earlier.scene) }
+
+spec fn is_in_order(place: Neighborhood, scene: Scene) -> Bool {
+  is_sound(place.streets, scene) and keep_their_yards(place.start.neighbors, scene.neighbors)
+}
 
 pub fn Game.new(place: Neighborhood) -> Game {
   Game { place, now: Position { scene: place.start, turns: 0 }, past: [] }
@@ -30,6 +39,8 @@ pub fn Game.play(edit self, move: Move) {
 }
 
 pub fn Game.restart(edit self) {
+  claim @now.scene == @place.start and @now.turns == 0
+
   @past.push(@now)
   @now = Position { scene: @place.start, turns: 0 }
 }
@@ -55,4 +66,37 @@ pub fn a_restart_can_be_undone(game: Game) -> Bool {
   var later = copy game
   later.restart()
   later.undo() and later == game
+}
+
+// These two spell out what a Game's claims mean for the player, at any point in any game.
+pub proof fn nobody_gets_hurt(game: Game) {
+  spec streets = game.place.streets
+  spec scene = game.now.scene
+
+  claim streets.at(scene.dog).admits(1 + scene.worn)
+  claim every neighbor in scene.neighbors { streets.at(neighbor.spot) is :courtyard } by {
+    neighbors_stand_in_courtyards(streets, scene)
+  }
+
+  claim every i, neighbor in scene.neighbors {
+    neighbor.spot != scene.dog and game.place.start.neighbors[i].yard.has(neighbor.spot)
+  }
+
+  claim every i, neighbor in scene.neighbors {
+    every j in 0..i { scene.neighbors[j].spot != neighbor.spot }
+  }
+
+  claim every shy in scene.shy_dogs {
+    shy.den != scene.dog and every neighbor in scene.neighbors { shy.den != neighbor.spot }
+  }
+}
+
+pub proof fn no_garland_is_out_of_sight(game: Game) {
+  spec streets = game.place.streets
+
+  claim every garland in game.now.scene.ground {
+    0 <= garland.x < streets.columns
+      and 0 <= garland.y < streets.rows
+      and streets.at(garland) is :lane | :courtyard | :bed | :gate | :alley(_) | :door(_)
+  }
 }

@@ -6,6 +6,7 @@ import ./maze { Nook }
 import ./neighbors { Neighbor, Person }
 import ./routes { ends_in_sleep, find_route }
 import ./scene { Move, Scene, ShyDog }
+import ./soundness { is_sound }
 import ./streets { Streets, Tile }
 
 // Of the seven garlands, three are for shy dogs, two get the dog to bed, and two are spare.
@@ -24,9 +25,11 @@ pub type Neighborhood {
 }
   // Every neighborhood can be finished.
   claim ends_in_sleep(@streets, @start, @route)
+  claim is_sound(@streets, @start)
 
 // Returns none if no way to finish was found.
 pub fn Neighborhood.of(streets: Streets, start: Scene) -> Neighborhood? {
+  if not is_sound(streets, start) { panic("someone or something starts out of place") }
   route = try find_route(streets, start)
   if not ends_in_sleep(streets, start, route) { panic("the search found a route that fails") }
   Neighborhood { streets, start, route }

@@ -1,6 +1,7 @@
 // The rules of the game: where everyone and every garland is, and what one move does to that.
 import ./grid { Direction, Spot }
 import ./neighbors { Neighbor, Person }
+import ./soundness { is_sound }
 import ./streets { Streets, Tile, width_with }
 
 pub type Move = walk(Direction) | wriggle(Direction) | wait | sleep
@@ -45,6 +46,12 @@ pub spec fn Scene.is_nobody_underfoot(self) -> Bool {
 pub spec fn keep_their_garlands(before: [ShyDog], after: [ShyDog]) -> Bool {
   after.size == before.size and every i in 0..before.size {
     if before[i].has_garland { after[i].has_garland }
+  }
+}
+
+pub spec fn keep_their_yards(before: [Neighbor], after: [Neighbor]) -> Bool {
+  after.size == before.size and every i in 0..before.size {
+    after[i].person == before[i].person and after[i].yard == before[i].yard
   }
 }
 
@@ -98,6 +105,10 @@ pub fn Scene.after(self, streets: Streets, move: Move) -> Scene {
 
   // The dog steps on nobody, and nobody steps on the dog.
   claim if succeeds and @is_nobody_underfoot() { result.is_nobody_underfoot() }
+
+  // No garland goes out of sight, and nobody strays from their own courtyard or den.
+  claim if succeeds and is_sound(streets, self) { is_sound(streets, result) }
+  claim if succeeds { keep_their_yards(@neighbors, result.neighbors) }
 
   if @is_asleep { fail Refusal.asleep }
   var next = copy self
