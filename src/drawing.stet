@@ -1,6 +1,7 @@
 // Draws the map, with three characters to a square so that each opening can show its width.
 import ./grid { Direction, Spot }
 import ./scene { Scene }
+import ./soundness { is_sound, neighbors_stand_in_courtyards }
 import ./streets { Streets, Tile }
 
 pub const legend = """
@@ -23,7 +24,45 @@ fn symbol(tile: Tile) -> Text {
   }
 }
 
+// Says whether a square ends in this number, and then this mark.
+spec fn reads(square: [u8], number: Int, mark: u8) -> Bool {
+  square.size > 0 and square[1..] == signed_decimal(number) + [mark]
+}
+
+// An opening's mark says how to read its number: + for at least, and the others for at most.
+spec fn shows_width(square: [u8], tile: Tile) -> Bool {
+  match tile {
+    :gate => reads(square, 1, '=')
+    :alley(widest) => reads(square, widest, '(')
+    :door(narrowest) => reads(square, narrowest, '+')
+    :gap => reads(square, 0, ':')
+    :wall | :lane | :courtyard | :bed | :den => true
+  }
+}
+
 fn square(streets: Streets, scene: Scene, spot: Spot) -> Text {
+  // The dog's width is on show, and nothing but the dog hides an opening's.
+  claim if spot == scene.dog { result.bytes[1..] == ['@'] + signed_decimal(1 + scene.worn) }
+  claim if spot != scene.dog and is_sound(streets, scene) {
+    shows_width(result.bytes, streets.at(spot))
+  } by {
+    neighbors_stand_in_courtyards(streets, scene)
+  }
+
+  // Nothing hides a loose garland, and there's no star without one.
+  claim if is_sound(streets, scene) { result.bytes.has('*') == scene.ground.has(spot) }
+
+  // Nothing hides a shy dog, or whether it has its garland.
+  claim if is_sound(streets, scene) {
+    every shy in scene.shy_dogs {
+      if shy.den == spot {
+        result == if shy.has_garland { "(d)" } else { " d " }
+      }
+    }
+  } by {
+    neighbors_stand_in_courtyards(streets, scene)
+  }
+
   tile = streets.at(spot)
   heap = scene.heap_size(spot)
   underfoot = if heap > 0 { "*" } else { " " }

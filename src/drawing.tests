@@ -56,3 +56,11 @@ test "the status accounts for every garland" {
   expect status_lines(lane.streets, lane.scene)
     == ["Width 3, facing east. Garlands: 2 worn, 4 to come, 5 loose, 1/3 on shy dogs."]
 }
+
+test "a heap shows its size, and a neighbor with nothing left to give shows no number" {
+  var lane = sketch("@..,,,")
+    .and_neighbor(:ram, basket: 1, left: 4, right: 4)
+    .and_neighbor(:maya, basket: 0, left: 5, right: 5)
+  lane.scene.ground = [1, 2, 2, 2, 3, 3].map(x => at(x))
+  expect map_lines(lane.streets, lane.scene) == [" @1 *  *3 *2 R1 M "]
+}
