@@ -9,6 +9,10 @@ test "commas join commands" {
   expect parse("u, undo 12, lie down") == [Command.undo(1), :undo(12), :sleep]
 }
 
+test "an undo of one move can be spelled out, as a hint does" {
+  expect parse("undo 1") == [Command.undo(1)]
+}
+
 test "an empty line looks around" { expect parse("") == [Command.look] }
 
 test "one mistake spoils the whole line" {

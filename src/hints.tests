@@ -1,4 +1,5 @@
 import random
+import ./commands { Command }
 import ./grid { Direction }
 import ./neighborhood
 import ./sketches { sketch, small_neighborhood }
@@ -33,6 +34,32 @@ test "a stuck dog is sent back to just before its mistake" {
   _ = take_hint(edit game, edit guide)
   for move in [Move.wriggle(:west), :wait, :wait] { game.play(move) }
   expect guide.advise(game) == :undo(3)
+}
+
+test "the advice to undo counts back to the mistake, however long ago that was" {
+  lane = sketch("z+.@:d", worn: 3)
+  place = Neighborhood.of(lane.streets, lane.scene) else panic("it can be finished")
+  var game = Game(place), guide = Guide(place)
+  if each(false, true) {
+    game.play(:wait)
+    game.restart()
+  }
+
+  _ = take_hint(edit game, edit guide)
+  game.play(:wriggle(:west))
+  waits = each(0..8)
+  for _ in 0..waits { game.play(:wait) }
+  expect guide.advise(game).message().ends_with("Try: undo {waits + 1}")
+}
+
+test "a hint's moves can be typed just as they're spelled" (moves: List<Move>) {
+  if moves.is_empty() { return }
+  expect commands.parse(spell(moves)) == moves.map(move => match move {
+    :walk(direction) => Command.walk(direction)
+    :wriggle(direction) => :wriggle(direction)
+    :wait => :wait
+    :sleep => :sleep
+  })
 }
 
 test "after any blundering, the hints lead to bed, and only the first can be an undo" {

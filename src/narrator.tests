@@ -28,6 +28,16 @@ test "the log says what became of a nosed garland" {
   expect last_turn(sketch("@**:d"), [east, east])[0].contains("The last shy dog")
 }
 
+test "the log counts down the shy dogs" {
+  expect last_turn(sketch("@*:d:d:d"), [east])[0].contains("A small paw")
+  expect last_turn(sketch("@*:d:d"), [east])[0].contains("a tail begins to thump")
+}
+
+test "the log says whether an alley is a tight fit" {
+  expect last_turn(sketch("@)", worn: 1), [east])[0].contains("just able")
+  expect last_turn(sketch("@)"), [east])[0].contains("room to spare")
+}
+
 test "a refusal gives both widths" {
   expect excuse(:no_room(:alley(2), 4)).starts_with("The alley is 2 wide, and you are 4.")
   expect excuse(:no_room(:door(3), 2)).contains("width 3 or more. At 2,")

@@ -78,3 +78,15 @@ test "the dog starts behind a gate, and the bed is behind a door for width 3" {
 fn ways_out(streets: Streets, spot: Spot) -> List<Tile> {
   Direction.all.map(direction => streets.at(spot.toward(direction))).filter(tile => tile != :wall)
 }
+
+test "a maze with too few places for shy dogs is passed over" {
+  set_time_limit(120s)
+  var rng = random.new(2961)
+  expect populate(edit rng) is none
+  expect generate(2961).start.shy_dogs_waiting() == 3
+}
+
+test "an obstacle that would make the route too long is left out" {
+  set_time_limit(120s)
+  expect generate(1257).route.size <= 180
+}

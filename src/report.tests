@@ -1,4 +1,8 @@
-import ./sketches { small_neighborhood }
+import ./grid { Area }
+import ./neighborhood { Neighborhood }
+import ./neighbors { Neighbor }
+import ./sketches { sketch, small_neighborhood }
+import ./scene { Move }
 
 test "the report lists blessings received and minutes slept" {
   var game = Game(small_neighborhood())
@@ -15,6 +19,29 @@ test "the report lists blessings received and minutes slept" {
     Minutes slept: 461
     Finding: sufficiently blessed.
     """
+}
+
+test "the report counts each garland received, even if it was shed, and none that wasn't given" {
+  var lanes = sketch("z@,,,\n..,,,\n..,,,")
+  for y, (person, basket) in [(Person.tara, 1), (:bina, 2), (:maya, 3)] {
+    yard = Area { left: 2, top: y, right: 4, bottom: y }
+    lanes.scene.neighbors.push(Neighbor { person, yard, spot: yard.center(), basket })
+  }
+
+  var game = Game(Neighborhood.of(lanes.streets, lanes.scene) else panic("it can be finished"))
+  for move in [Move.walk(:east), :walk(:south), :wriggle(:west), :walk(:north), :walk(:west)] {
+    game.play(move)
+  }
+
+  game.play(:sleep)
+  expect closing_report(game).lines()[1..7] == [
+    "Blessings received: 3",
+    "  1 from Aunt Tara, for victory over monkeys",
+    "  2 from Little Bina, for being the best dog ever",
+    "Shy dogs honored: 0, all thanks to you",
+    "Garlands slept on: 2",
+    "Garlands left out for the public: 1",
+  ]
 }
 
 test "the slowest dog still gets forty winks" {

@@ -23,6 +23,11 @@ test "wriggling leaves one garland in front of the dog" {
   expect sketch(".@").after([back_west]) fails :nothing_to_shed
 }
 
+test "a wriggle turns the dog to face its garland, whichever way it faced before" {
+  expect sketch("@.", worn: 1).after([:wriggle(:east)]).facing == :west
+  expect sketch(".\n@", worn: 1).after([:wriggle(:north)]).facing == :south
+}
+
 test "wriggling needs room behind, at the dog's new width" {
   expect sketch("#@", worn: 1).after([back_west]) fails :no_room(:wall, 1)
   expect sketch("+@", worn: 2).after([back_west]) fails :no_room(:door(3), 2)

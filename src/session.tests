@@ -64,3 +64,28 @@ test "a sleeping dog makes no move" {
   var session = session_after("eeseenee, wriggle, nose, wwswwww, sleep")
   expect session.respond(each("e", "wriggle", "nose", "wait")).starts_with("You are asleep")
 }
+
+test "the map and the dog's width are shown at the start, and after whatever may change them" {
+  expect session_after("look").greeting(0).contains(" @1=1= .  K3 . ")
+  (line, row, status) = each(
+    ("look", "   =1= @4 K ", "Width 4,"),
+    ("undo", "    @1 .  K3", "Width 1,"),
+    ("restart", " @1=1= .  K3", "Width 1,"),
+    ("s, s", "   =1= .  K ", "Width 4,"),
+  )
+  var session = session_after("ee")
+  reply = session.respond(line).lines()
+  expect reply[0].starts_with(row) and reply[2].starts_with(status)
+}
+
+test "help gives the rules, the legend and the commands" {
+  var session = session_after("look")
+  expect session.respond("help") == "{advice}\n\n{drawing.legend}\n\n{commands.summary}\n"
+}
+
+test "the closing report says how to leave, unless the player has left" {
+  var session = session_after("eeseenee, wriggle, nose, wwswwww")
+  (line, is_told) = each(("sleep", true), ("sleep, quit", false))
+  reply = session.respond(line)
+  expect reply.contains("CLOSING REPORT") and reply.contains("Type quit") == is_told
+}
