@@ -59,8 +59,6 @@ fn square(streets: Streets, scene: Scene, spot: Spot) -> Text {
         result == if shy.has_garland { "(d)" } else { " d " }
       }
     }
-  } by {
-    neighbors_stand_in_courtyards(streets, scene)
   }
 
   tile = streets.at(spot)

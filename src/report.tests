@@ -1,8 +1,8 @@
 import ./grid { Area }
 import ./neighborhood { Neighborhood }
 import ./neighbors { Neighbor }
-import ./sketches { sketch, small_neighborhood }
 import ./scene { Move }
+import ./sketches { sketch, small_neighborhood }
 
 test "the report lists blessings received and minutes slept" {
   var game = Game(small_neighborhood())
