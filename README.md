@@ -51,12 +51,33 @@ You have been honored. Again. Again.
 Commas join commands. To deliver a garland through a gap just east of you, type `wriggle w, nose`.
 
 ## What's proved
-- No move, undo or restart changes the total number of garlands.
-- An undo after a move or a restart gives back exactly the game that you had, and a refused move changes nothing.
-- You can't fall asleep until every shy dog has a garland, and then on the bed you can. No move takes a shy dog's garland away.
-- Gates admit only a bare dog, alleys and doors go by their numbers, and gaps admit no dog.
-- If you fit where you stand and share your square with nobody, that's still so after any move. That you start out so is only tested.
+At every point in a game, however you move, undo and restart, given a start that passed the check below:
+- The total number of garlands is the same, and each loose one is on the map, and not in a wall, a gap or a den.
+- You fit where you stand. Each neighbor is inside their own courtyard, and no two people or dogs share a square.
 
-## What's checked or tested
-- That a neighborhood can be finished is checked each time one is made, by playing a whole route through the real rules. It's proved that none skips this check. That every seed does produce a neighborhood is only tested.
-- The map and its widths, the commands, the neighbors' movements, where a nosed garland goes, the log, the hints and the closing report are only tested. A script plays some forty neighborhoods to the end through the built program.
+Of each move:
+- A step is allowed just when you're awake, the square admits your width and nobody is on it, and it takes you to that square. So is a wriggle, if you have a garland on, at your new width.
+- Your width is 1 plus your garlands. Gates admit only a bare dog, alleys and doors go by their numbers, open ground admits any dog, and walls, gaps and dens admit none.
+- You fall asleep just when you ask to, on the bed, and every shy dog has a garland. No move takes a shy dog's garland away.
+- An undo after a move or a restart gives back exactly the game that you had, and a refused move changes nothing.
+
+Of a neighbor's turn:
+- They hand over the whole basket just when they end it beside you, not diagonally, with you in their courtyard.
+- They take at most one step. A slow one rests on every other turn of a chase, and is rested once you leave.
+
+Of each square of the map:
+- Yours shows your width. Every other gate, alley, door and gap shows the number that decides who fits.
+- It has a `*` just when a loose garland is there, and a den shows whether its shy dog has one.
+
+The proofs don't rule out a crash, or a search that never ends.
+
+## What's checked as the game runs
+Each neighborhood is checked as it's made, and it's proved that none skips these checks:
+- It can be finished. A whole route is played through the real rules.
+- Everyone starts in place: you fit, each neighbor is in an open courtyard that overlaps no other, and each shy dog has its own den.
+
+## What's only tested
+- That a seed does produce a neighborhood, which passes those checks and has obstacles that block the easy way.
+- That every neighbor gets a turn, which way they step, and who is slow. Where a shed or nosed garland ends up.
+- Putting the squares together into a map, the numbers on heaps and baskets, and the status lines, which give the width of an opening that you're standing in.
+- The commands, the log, the hints and the closing report. A script plays some forty neighborhoods to the end through the built program.
