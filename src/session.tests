@@ -89,3 +89,9 @@ test "the closing report says how to leave, unless the player has left" {
   reply = session.respond(line)
   expect reply.contains("CLOSING REPORT") and reply.contains("Type quit") == is_told
 }
+
+test "a refused wriggle gives the width that the dog still has" {
+  var session = session_after("ee")
+  expect session.respond("look").contains("Width 4,")
+  expect session.respond("wriggle w").lower_ascii().contains("you are 4")
+}
