@@ -1,4 +1,4 @@
-import ./sketches { Sketch, sketch }
+import ./sketches { Sketch, at, sketch }
 
 const east = Move.walk(:east)
 
@@ -42,4 +42,16 @@ test "a refusal gives both widths" {
   expect excuse(:no_room(:alley(2), 4)).starts_with("The alley is 2 wide, and you are 4.")
   expect excuse(:no_room(:door(3), 2)).contains("width 3 or more. At 2,")
   expect excuse(:no_room(:gate, 5)).contains("width 1, and you are 5.")
+}
+
+test "whatever the move, an opening's refusal gives its number, and then the dog's true width" {
+  (tile, number) =
+    each((Tile.gate, 1), (:alley(2), 2), (:alley(6), 6), (:door(3), 3), (:door(5), 5))
+  var lane = sketch("@.", worn: each(0..8))
+  lane.streets.set(at(1), tile)
+  _ = lane.after([each(east, Move.wriggle(:east))]) catch refusal {
+    if refusal is :nothing_to_shed { return }
+    numbers = excuse(refusal).bytes.filter_map(byte => byte.to_digit(10)).map(digit => Int(digit))
+    expect numbers[..2] == [number, 1 + lane.scene.worn]
+  }
 }

@@ -80,6 +80,9 @@ pub fn Scene.after(self, streets: Streets, move: Move) -> Scene {
     }
   }
 
+  // A refusal gives the width that the dog really has.
+  claim if fails :no_room(_, width) { width == 1 + @worn }
+
   // The dog only falls asleep when it's told to, and only on the bed.
   claim if succeeds { result.is_asleep == (move is :sleep) }
   claim if succeeds and result.is_asleep { streets.at(result.dog) is :bed }
