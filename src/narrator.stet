@@ -97,9 +97,15 @@ pub fn excuse(refusal: Refusal) -> Text {
       "The alley is {widest} wide, and you are {width}. It was built for lesser dogs."
     :no_room(:door(narrowest), width) =>
       "This door is for dogs of width {narrowest} or more. At {width}, you go unrecognized."
-    :no_room(:gap, _) =>
+    :no_room_to_wriggle(:gate, width) =>
+      "The gate has room for width 1. You are {width}, and a wriggle only makes you {width - 1}."
+    :no_room_to_wriggle(:alley(widest), width) =>
+      "The alley is {widest} wide. You are {width}, and a wriggle only makes you {width - 1}."
+    :no_room_to_wriggle(:door(narrowest), width) =>
+      "This door wants {narrowest} or more. You are {width}, and a wriggle makes you {width - 1}."
+    :no_room(:gap, _) | :no_room_to_wriggle(:gap, _) =>
       "The gap is 0 wide: only a garland fits. Wriggle away from it, then nose one through."
-    :no_room(_, _) => "The wall has not been told who you are."
+    :no_room(_, _) | :no_room_to_wriggle(_, _) => "The wall has not been told who you are."
     :in_the_way(person) => "{person.title} is there. You graciously leave them the spot."
     :nothing_to_shed => "You have no garland on. The rest is all you."
     :not_a_bed => "Here? A dog of your standing requires the bed (zZz)."

@@ -44,6 +44,13 @@ test "a refusal gives both widths" {
   expect excuse(:no_room(:gate, 5)).contains("width 1, and you are 5.")
 }
 
+test "a refused wriggle also gives the width that it would have left" {
+  expect excuse(:no_room_to_wriggle(each(Tile.gate, :alley(2), :door(5)), 5))
+    .ends_with("makes you 4.")
+  expect excuse(:no_room_to_wriggle(:wall, 5)) == excuse(:no_room(:wall, 5))
+  expect excuse(:no_room_to_wriggle(:gap, 5)) == excuse(:no_room(:gap, 5))
+}
+
 test "whatever the move, an opening's refusal gives its number, and then the dog's true width" {
   (tile, number) =
     each((Tile.gate, 1), (:alley(2), 2), (:alley(6), 6), (:door(3), 3), (:door(5), 5))

@@ -8,6 +8,8 @@ pub type Move = walk(Direction) | wriggle(Direction) | wait | sleep
 
 pub type Refusal =
   | no_room(tile: Tile, width: Int)
+  // The width is the dog's, with the garland still on.
+  | no_room_to_wriggle(tile: Tile, width: Int)
   | in_the_way(Person)
   | nothing_to_shed
   | not_a_bed
@@ -82,6 +84,7 @@ pub fn Scene.after(self, streets: Streets, move: Move) -> Scene {
 
   // A refusal gives the width that the dog really has.
   claim if fails :no_room(_, width) { width == 1 + @worn }
+  claim if fails :no_room_to_wriggle(_, width) { width == 1 + @worn }
 
   // The dog only falls asleep when it's told to, and only on the bed.
   claim if succeeds { result.is_asleep == (move is :sleep) }
@@ -133,7 +136,9 @@ fn Scene.be_approached(edit self, streets: Streets) {
 }
 
 fn Scene.walk(edit self, streets: Streets, direction: Direction) {
-  @step(streets, direction)
+  ahead = streets.at(@dog.toward(direction))
+  if not ahead.admits(@width()) { fail Refusal.no_room(ahead, @width()) }
+  @step(direction)
   @facing = direction
   @nose(streets, direction)
 }
@@ -141,9 +146,11 @@ fn Scene.walk(edit self, streets: Streets, direction: Direction) {
 // The dog backs out of one garland, and ends up facing it.
 fn Scene.wriggle(edit self, streets: Streets, direction: Direction) {
   if @worn == 0 { fail Refusal.nothing_to_shed }
+  behind = streets.at(@dog.toward(direction))
+  if not behind.admits(width_with(@worn - 1)) { fail Refusal.no_room_to_wriggle(behind, @width()) }
   @worn -= 1
   @ground.push(@dog)
-  @step(streets, direction)
+  @step(direction)
   @facing = direction.opposite()
 }
 
@@ -153,10 +160,8 @@ fn Scene.lie_down(edit self, streets: Streets) {
   @is_asleep = true
 }
 
-fn Scene.step(edit self, streets: Streets, direction: Direction) {
+fn Scene.step(edit self, direction: Direction) {
   target = @dog.toward(direction)
-  tile = streets.at(target)
-  if not tile.admits(@width()) { fail Refusal.no_room(tile, @width()) }
   if @neighbors.first_where(neighbor => neighbor.spot == target) is some(blocker) {
     fail Refusal.in_the_way(blocker.person)
   }

@@ -29,8 +29,8 @@ test "a wriggle turns the dog to face its garland, whichever way it faced before
 }
 
 test "wriggling needs room behind, at the dog's new width" {
-  expect sketch("#@", worn: 1).after([back_west]) fails :no_room(:wall, 1)
-  expect sketch("+@", worn: 2).after([back_west]) fails :no_room(:door(3), 2)
+  expect sketch("#@", worn: 1).after([back_west]) fails :no_room_to_wriggle(:wall, 2)
+  expect sketch("+@", worn: 2).after([back_west]) fails :no_room_to_wriggle(:door(3), 3)
   expect sketch("=@", worn: 1).after([back_west]).dog == at(0)
 }
 
