@@ -2,6 +2,7 @@ import random
 import ./commands { Command }
 import ./grid { Direction }
 import ./neighborhood
+import ./session { Session }
 import ./sketches { sketch, small_neighborhood }
 
 // Takes one hint, and returns it.
@@ -50,6 +51,25 @@ test "the advice to undo counts back to the mistake, however long ago that was" 
   waits = each(0..8)
   for _ in 0..waits { game.play(:wait) }
   expect guide.advise(game).message().ends_with("Try: undo {waits + 1}")
+}
+
+// Partway through each of these, a garland lies where the search misses the way on. The player
+// finds it, and only gets stuck later.
+test "a hint doesn't send the player back past a place that it knows the way from" {
+  set_time_limit(120s)
+  (seed, line, count) = each(
+    (1019, "nnnnnneeeeeesssswwsseeeeeeeenn, b e, b s, weswewnsewns, b w", 1),
+    (
+      2133,
+      "sseennnneenn, b e, weennwwwwwwsswwnsnnwew, b e, ssewnwne, b s, "
+        + "nswenwwwswnessessnneewwwwwwnn, wait, wwwnnweewewweeess, b n, sn",
+      3,
+    ),
+  )
+  var session = Session(neighborhood.generate(seed))
+  _ = session.respond(line)
+  expect session.respond("hint").ends_with("Try: undo {count}\n")
+  expect session.respond("undo {count}, hint").contains("It comes to you")
 }
 
 test "a hint's moves can be typed just as they're spelled" (moves: List<Move>) {
