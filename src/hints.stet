@@ -13,7 +13,17 @@ pub type Guide { start: Scene, route: List<Move> }
 
 pub fn Guide.new(place: Neighborhood) -> Guide { Guide { start: place.start, route: place.route } }
 
+// Says whether the search finds no route from now, or after any undo of fewer moves than this.
+spec fn are_dead_ends(game: Game, count: Int) -> Bool {
+  find_route(game.place.streets, game.now.scene) is none and every i, earlier in game.past {
+    if game.past.size - i < count { find_route(game.place.streets, earlier.scene) is none }
+  }
+}
+
 pub fn Guide.advise(edit self, game: Game) -> Hint {
+  // The player is never sent back past a place that the search can finish from.
+  claim if result is :undo(count) { are_dead_ends(game, count) }
+
   scene = game.now.scene
   if scene.is_asleep { return :keep_sleeping }
   route = @route_from(game.place.streets, scene) else return :undo(@moves_to_undo(game))
