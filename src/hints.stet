@@ -13,16 +13,18 @@ pub type Guide { start: Scene, route: List<Move> }
 
 pub fn Guide.new(place: Neighborhood) -> Guide { Guide { start: place.start, route: place.route } }
 
-// Says whether the search finds no route from now, or after any undo of fewer moves than this.
+// Says whether the search finds no route after any undo of fewer moves than this.
 spec fn are_dead_ends(game: Game, count: Int) -> Bool {
-  find_route(game.place.streets, game.now.scene) is none and every i, earlier in game.past {
+  every i, earlier in game.past {
     if game.past.size - i < count { find_route(game.place.streets, earlier.scene) is none }
   }
 }
 
 pub fn Guide.advise(edit self, game: Game) -> Hint {
   // The player is never sent back past a place that the search can finish from.
-  claim if result is :undo(count) { are_dead_ends(game, count) }
+  claim if result is :undo(count) {
+    find_route(game.place.streets, game.now.scene) is none and are_dead_ends(game, count)
+  }
 
   scene = game.now.scene
   if scene.is_asleep { return :keep_sleeping }
@@ -31,6 +33,8 @@ pub fn Guide.advise(edit self, game: Game) -> Hint {
 }
 
 fn Guide.route_from(edit self, streets: Streets, scene: Scene) -> List<Move>? {
+  claim if result is none { find_route(streets, scene) is none }
+
   var along = @start
   for i, move in @route {
     if along == scene { return copy @route[i..] }
@@ -42,16 +46,24 @@ fn Guide.route_from(edit self, streets: Streets, scene: Scene) -> List<Move>? {
   @route
 }
 
-// Bisects between now, which has no known route, and the start, which always has one.
+// Goes back to the latest scene that has a route, as the start always does. The search can miss a
+// route from one scene and find one from the next, so none may be skipped unless it's a repeat.
 fn Guide.moves_to_undo(edit self, game: Game) -> Int {
-  var too_few = 0, enough: Int = game.now.turns
-  while enough - too_few > 1 {
-    count = (too_few + enough) / 2
+  claim are_dead_ends(game, result)
+
+  streets = game.place.streets
+  var dead_ends = Set<Scene>()
+  for count in 1..game.now.turns {
+    invariant are_dead_ends(game, count)
+    invariant every scene in dead_ends { find_route(streets, scene) is none }
+
     earlier = game.past[game.past.size - count].scene
-    if @route_from(game.place.streets, earlier) is none { too_few = count } else { enough = count }
+    if dead_ends.has(earlier) { continue }
+    if @route_from(streets, earlier) is not none { return count }
+    dead_ends.add(earlier)
   }
 
-  enough
+  game.now.turns
 }
 
 // A hint only gives away the route as far as the next honor or delivery.

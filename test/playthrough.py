@@ -48,3 +48,7 @@ if __name__ == "__main__":
     for seed in [*range(40), -1, -(2**63), 2**63 - 1]:
         play(seed)
     play(1, opening="wait, " * 100_000 + "undo 99000, help")
+
+    # The dog gets stuck, and then paces for a long time. A hint has to look back over all of it.
+    stuck = "nnnnnneeeeeesssswwsseeeeeeeenn, b e, b s, weswewnsewns, b w"
+    play(1019, opening=f"{stuck}, {'we' * 50_000}")
