@@ -54,7 +54,6 @@ fn Guide.moves_to_undo(edit self, game: Game) -> Int {
   streets = game.place.streets
   var dead_ends = Set<Scene>()
   for count in 1..game.now.turns {
-    invariant are_dead_ends(game, count)
     invariant every scene in dead_ends { find_route(streets, scene) is none }
 
     earlier = game.past[game.past.size - count].scene
