@@ -37,6 +37,7 @@ You have been honored. Again. Again.
 | `=1=` `)2(` `+3+` | A gate for width 1, an alley for 2 or less, a front door for 3 or more |
 | `:0:` `d` `(d)` | A gap that only a garland fits, and its shy dog, before and after |
 | `*` `*2` `zZz` | A garland on the ground, a heap of two, and the bed |
+| `*1=` `*2(` `*3+` | One or more garlands in a gate, an alley or a door. The number is still its width |
 
 | Type | To |
 |-|-|
@@ -60,6 +61,7 @@ Of each move:
 - Your width is 1 plus your garlands. Gates admit only a bare dog, alleys and doors go by their numbers, open ground admits any dog, and walls, gaps and dens admit none.
 - You fall asleep just when you ask to, on the bed, and every shy dog has a garland. No move takes a shy dog's garland away.
 - An undo after a move or a restart gives back exactly the game that you had, and a refused move changes nothing.
+- When there's no room for you, the refusal has your true width. Putting it into words is only tested.
 
 Of a neighbor's turn:
 - They hand over the whole basket just when they end it beside you, not diagonally, with you in their courtyard.
@@ -68,6 +70,9 @@ Of a neighbor's turn:
 Of each square of the map:
 - Yours shows your width. Every other gate, alley, door and gap shows the number that decides who fits.
 - It has a `*` just when a loose garland is there, and a den shows whether its shy dog has one.
+
+Of a hint:
+- It only advises an undo when its search finds no way to bed, and never sends you back past a place where the search finds one. The search can miss a way that exists.
 
 The proofs don't rule out a crash, or a search that never ends.
 
@@ -80,4 +85,5 @@ Each neighborhood is checked as it's made, and it's proved that none skips these
 - That a seed does produce a neighborhood, which passes those checks and has obstacles that block the easy way.
 - That every neighbor gets a turn, which way they step, and who is slow. Where a shed or nosed garland ends up.
 - Putting the squares together into a map, the numbers on heaps and baskets, and the status lines, which give the width of an opening that you're standing in.
-- The commands, the log, the hints and the closing report. A script plays some forty neighborhoods to the end through the built program.
+- That a hint's moves lead to bed, and that its undo goes back far enough.
+- The commands, the log and the closing report. A script plays some forty neighborhoods to the end through the built program.
