@@ -17,6 +17,18 @@ fn take_hint(edit game: Game, edit guide: Guide) -> Hint {
   hint
 }
 
+// Types what each hint says, and returns false at any advice to undo.
+fn hints_lead_to_sleep(edit session: Session) -> Bool {
+  // There are four neighbors, three shy dogs and one bed to go to.
+  for _ in 0..8 {
+    advice = session.respond("hint")
+    moves = advice.strip_prefix("It comes to you, entirely unaided:\n") else return false
+    if session.respond(moves).contains("CLOSING REPORT") { return true }
+  }
+
+  false
+}
+
 test "hints give the route away one errand at a time" {
   var game = Game(small_neighborhood()), guide = Guide(game.place)
   for errand in ["ee", "seenee, wriggle w, e", "wwswwww, sleep"] {
@@ -70,6 +82,18 @@ test "a hint doesn't send the player back past a place that it knows the way fro
   _ = session.respond(line)
   expect session.respond("hint").ends_with("Try: undo {count}\n")
   expect session.respond("undo {count}, hint").contains("It comes to you")
+}
+
+// In each of these, the dog has backed away from a gap in the wrong direction.
+test "a hint sees a garland that lies in front of a gap" {
+  set_time_limit(120s)
+  (seed, line) = each(
+    (140, "wwsswwssssee, wriggle n, see, wriggle w"),
+    (34, "eesseess, wriggle w, e, wriggle w, nneeenn, wriggle s"),
+  )
+  var session = Session(neighborhood.generate(seed))
+  _ = session.respond(line)
+  expect hints_lead_to_sleep(edit session)
 }
 
 test "a hint's moves can be typed just as they're spelled" (moves: List<Move>) {
