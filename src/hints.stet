@@ -1,6 +1,7 @@
 // Advises a player who is lost, or who may be stuck.
 import ./game { Game }
 import ./neighborhood { Neighborhood }
+import ./rounds { is_dead_end }
 import ./routes { find_route }
 import ./scene { Move, Scene }
 import ./streets { Streets }
@@ -13,17 +14,18 @@ pub type Guide { start: Scene, route: List<Move> }
 
 pub fn Guide.new(place: Neighborhood) -> Guide { Guide { start: place.start, route: place.route } }
 
-// Says whether the search finds no route after any undo of fewer moves than this.
+// Says whether every undo of fewer moves than this leads to a dead end.
 spec fn are_dead_ends(game: Game, count: Int) -> Bool {
   every i, earlier in game.past {
-    if game.past.size - i < count { find_route(game.place.streets, earlier.scene) is none }
+    if game.past.size - i < count { is_dead_end(game.place.streets, earlier.scene) }
   }
 }
 
 pub fn Guide.advise(edit self, game: Game) -> Hint {
-  // The player is never sent back past a place that the search can finish from.
+  // The player is never sent back past a place that the search can finish from, even if they'd have
+  // to walk round to a garland first.
   claim if result is :undo(count) {
-    find_route(game.place.streets, game.now.scene) is none and are_dead_ends(game, count)
+    is_dead_end(game.place.streets, game.now.scene) and are_dead_ends(game, count)
   }
 
   scene = game.now.scene
@@ -33,7 +35,7 @@ pub fn Guide.advise(edit self, game: Game) -> Hint {
 }
 
 fn Guide.route_from(edit self, streets: Streets, scene: Scene) -> List<Move>? {
-  claim if result is none { find_route(streets, scene) is none }
+  claim if result is none { is_dead_end(streets, scene) }
 
   var along = @start
   for i, move in @route {
@@ -54,7 +56,7 @@ fn Guide.moves_to_undo(edit self, game: Game) -> Int {
   streets = game.place.streets
   var dead_ends = Set<Scene>()
   for count in 1..game.now.turns {
-    invariant every scene in dead_ends { find_route(streets, scene) is none }
+    invariant every scene in dead_ends { is_dead_end(streets, scene) }
 
     earlier = game.past[game.past.size - count].scene
     if dead_ends.has(earlier) { continue }

@@ -1,7 +1,8 @@
-import random
+import random { Rng }
 import ./commands { Command }
 import ./grid { Direction }
 import ./neighborhood
+import ./routes { find_route }
 import ./session { Session }
 import ./sketches { sketch, small_neighborhood }
 
@@ -94,6 +95,84 @@ test "a hint sees a garland that lies in front of a gap" {
   var session = Session(neighborhood.generate(seed))
   _ = session.respond(line)
   expect hints_lead_to_sleep(edit session)
+}
+
+// A slow model of when a hint has to see a way: if there's a route from here, or the dog can walk
+// round and nose a garland in, with the others left where they lie, and it has to from there.
+fn must_see_a_way(streets: Streets, start: Scene) -> Bool {
+  if find_route(streets, start) is not none { return true }
+  var seen = Set.of([start]), unvisited: List<Scene> = [start]
+  while unvisited.pop() is some(scene) {
+    for move in Direction.all.map(way => Move.walk(way)) + [Move.wait] {
+      next = scene.after(streets, move) catch _ { continue }
+      if not seen.add(next) { continue }
+      if next.shy_dogs_waiting() < start.shy_dogs_waiting() {
+        if must_see_a_way(streets, next) { return true }
+      } else if next.ground == start.ground {
+        unvisited.push(next)
+      }
+    }
+  }
+
+  false
+}
+
+// Each ? is a wall or a lane, at random. There's no garland to spare.
+fn random_lanes(edit rng: Rng) -> Neighborhood {
+  plan = """
+    ,,?.?.?.##
+    ,,#?#?#?##
+    ,,?.?...:d
+    ,,#?#?#?##
+    ,,?@?...:d
+    ,,#+#?#?##
+    ,,#z#.?.##
+    """
+  loop {
+    var picture = ""
+    for square in plan.chars {
+      picture.push_char(if square != '?' { square } else if rng.below(4) == 0 { '#' } else { '.' })
+    }
+
+    lanes = sketch(picture, worn: 3).and_neighbor(:ram, basket: 1, left: 0, right: 1)
+    if Neighborhood.of(lanes.streets, lanes.scene) is some(place) { return place }
+  }
+}
+
+// The dog wanders, and sheds a garland in front of each gap that it comes to, backing any way.
+fn blunder(edit game: Game, edit rng: Rng) {
+  for _ in 0..rng.below(300) {
+    scene = game.now.scene
+    is_at_gap = scene.shy_dogs.any(shy => not shy.has_garland and shy.gap.distance(scene.dog) == 1)
+    way = Direction.all[rng.below(4)]
+    sheds = is_at_gap and scene.worn > 0 and not scene.ground.has(scene.dog)
+    game.play(if sheds { :wriggle(way) } else { :walk(way) }) catch _ {}
+  }
+}
+
+test "a hint counts every walk round to a garland, here and wherever an undo would lead" {
+  set_time_limit(120s)
+  var rng = random.new(0), walks_round = 0
+  for _ in 0..100 {
+    place = random_lanes(edit rng)
+    var game = Game(place), guide = Guide(place)
+    blunder(edit game, edit rng)
+    if guide.advise(game) is :undo(count) {
+      for _ in 0..count {
+        expect not must_see_a_way(place.streets, game.now.scene)
+        expect game.undo()
+      }
+    }
+
+    if find_route(place.streets, game.now.scene) is none { walks_round += 1 }
+
+    // There's one neighbor, two shy dogs and one bed to go to.
+    for _ in 0..4 { expect take_hint(edit game, edit guide) is not :undo(_) }
+    expect game.now.scene.is_asleep
+  }
+
+  // Enough of these games needed a walk round for the test to mean something.
+  expect walks_round >= 10
 }
 
 test "a hint's moves can be typed just as they're spelled" (moves: List<Move>) {

@@ -1,0 +1,34 @@
+// A walk round takes the dog to a garland that lies in front of a waiting shy dog's gap, and noses
+// it in. On the way, the dog may wait and be honored, but it sheds no garland and pushes none.
+import ./routes { find_route }
+import ./scene { Move, Scene }
+import ./streets { Streets }
+
+// Returns the scene after this move, if the move can be part of a walk round.
+pub fn step_round(streets: Streets, scene: Scene, move: Move) -> Scene? {
+  if move is :wriggle(_) | :sleep or not has_garland_at_gap(scene) { return none }
+  next = scene.after(streets, move) catch _ { return none }
+  if next.ground == scene.ground or is_delivery(scene, next) { next } else { none }
+}
+
+fn has_garland_at_gap(scene: Scene) -> Bool {
+  scene.shy_dogs.any(shy => {
+    not shy.has_garland and scene.ground.any(garland => garland.distance(shy.gap) == 1)
+  })
+}
+
+pub fn is_delivery(before: Scene, after: Scene) -> Bool { after.shy_dogs != before.shy_dogs }
+
+// Says whether these moves are one walk round, or several in a row, after which there's a route.
+pub spec fn opens_a_route(streets: Streets, scene: Scene, walk: [Move]) -> Bool {
+  move = walk.first() else return false
+  next = step_round(streets, scene, move) else return false
+  if walk.size > 1 { return opens_a_route(streets, next, walk[1..]) }
+  is_delivery(scene, next) and find_route(streets, next) is not none
+}
+
+// Says whether no route is found from here, or after any walk round.
+pub spec fn is_dead_end(streets: Streets, scene: Scene) -> Bool {
+  find_route(streets, scene) is none
+    and every walk: [Move] { not opens_a_route(streets, scene, walk) }
+}
