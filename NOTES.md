@@ -1,7 +1,7 @@
 # Notes
 
 ## Open questions
-- May a hint see no way to bed when there is one? It's taken that it may, since its search skips some possibilities to be quick. In neighborhood 73, it says to undo after `sseeeenneennwwnnnn, b s, n, b w, ewe, b n, nwe`, though `wwsseennewwwsswwwwnnwwwwss, b n, swwsssseewwwwss, sleep` finishes. A fuller search would be slower.
+- Does "walk round and nose it in" include pushing that same garland away from its gap and back? It's taken that this is one of the more roundabout ways that a hint may miss.
 - Is a width "plain to see" with a garland on it? A garland in an alley for width 2 is drawn `*2(`, which is close to `*2`, a heap of two, and the game's legend doesn't explain it. Telling them apart better would take wider squares, or another mark for heaps.
 
 ## Rules that must always hold
@@ -28,7 +28,9 @@
 - The log says each thing once for a line of moves, apart from honors, hints, undos and restarts.
 - Undo counts single moves, and not lines. A restart counts as one, and sleep can be undone too, so the game waits for `quit` or the end of its input.
 - Each garland received is one blessing. Minutes slept are 480, less one for each turn, but at least 40. Undone turns don't count.
+- A hint sees a way if the dog can walk round to a garland in front of a waiting shy dog's gap, nose it in, and get a hint from there. On the walk it may wait, be honored and step over garlands, but it sheds none and pushes none along. A more roundabout way may be missed.
+- A hint comes within a few seconds, even after 1,500 moves of wandering.
 - A hint that sees no way to bed advises the fewest undos after which it sees one.
 - The report counts only worn garlands as slept on. A loose one on the bed is left out for the public.
-- The cat's time in the report comes from the same search as hints, so it can sometimes be beaten.
+- The cat's time in the report comes from a quick search, so it can sometimes be beaten.
 - Games aren't saved. The map needs a UTF-8 terminal.

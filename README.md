@@ -46,7 +46,7 @@ You have been honored. Again. Again.
 | `nose`, or `nose e` | Push a garland along. Walking into it does the same |
 | `wait`, `sleep` | Let a neighbor reach you, or lie down on the bed |
 | `undo`, `undo 5`, `restart` | Take moves back |
-| `hint` | See what to do next, or how far to undo |
+| `hint` | See what to do next, or how far to undo. It can miss a way |
 | `look`, `help`, `quit` | See the map, read the rules, or leave |
 
 Commas join commands. To deliver a garland through a gap just east of you, type `wriggle w, nose`.
@@ -72,7 +72,8 @@ Of each square of the map:
 - It has a `*` just when a loose garland is there, and a den shows whether its shy dog has one.
 
 Of a hint:
-- It only advises an undo when its search finds no way to bed, and never sends you back past a place where the search finds one. The search can miss a way that exists.
+- It only advises an undo when its search finds no way to bed, and never sends you back past a place where the search finds one.
+- That search tries every walk round to a garland in front of a gap, or to several in turn, and looks for a way on from each delivery. So that it takes only a few seconds, it can miss a more roundabout way, such as one that pushes a garland into place first.
 
 The proofs don't rule out a crash, or a search that never ends.
 
@@ -85,5 +86,5 @@ Each neighborhood is checked as it's made, and it's proved that none skips these
 - That a seed does produce a neighborhood, which passes those checks and has obstacles that block the easy way.
 - That every neighbor gets a turn, which way they step, and who is slow. Where a shed or nosed garland ends up.
 - Putting the squares together into a map, the numbers on heaps and baskets, and the status lines, which give the width of an opening that you're standing in.
-- That a hint's moves lead to bed, and that its undo goes back far enough.
+- That a hint's moves lead to bed, and that its undo goes back far enough. Which moves count as a walk round: any that shed no garland and push none along.
 - The commands, the log and the closing report. A script plays some forty neighborhoods to the end through the built program.

@@ -22,7 +22,7 @@ pub const summary = """
   wait         Let them come to you (z).
   sleep        Lie down, once you're on the bed.
   undo [5]     Take back one move, or several (u). restart takes back all.
-  hint         Think of what to do next, or how far to undo.
+  hint         Think of what to do next, or how far to undo. It can miss a way.
   Also look, help and quit. Join commands with commas: ee, wriggle, nose
   """
 

@@ -2,8 +2,8 @@
 import ./game { Game }
 import ./neighborhood { Neighborhood }
 import ./rounds { is_dead_end }
-import ./routes { find_route }
 import ./scene { Move, Scene }
+import ./search { Search }
 import ./streets { Streets }
 
 pub type Hint = go(List<Move>) | undo(count: Int) | keep_sleeping
@@ -30,38 +30,41 @@ pub fn Guide.advise(edit self, game: Game) -> Hint {
 
   scene = game.now.scene
   if scene.is_asleep { return :keep_sleeping }
-  route = @route_from(game.place.streets, scene) else return :undo(@moves_to_undo(game))
+  var search = Search(game.place.streets)
+  route = @route_from(scene, edit search) else return :undo(@moves_to_undo(game, edit search))
   :go(first_errand(game.place.streets, scene, route))
 }
 
-fn Guide.route_from(edit self, streets: Streets, scene: Scene) -> List<Move>? {
-  claim if result is none { is_dead_end(streets, scene) }
+fn Guide.route_from(edit self, scene: Scene, edit search: Search) -> List<Move>? {
+  claim identical(search.streets, old search.streets)
+  claim if result is none { is_dead_end(search.streets, scene) }
 
+  streets = copy search.streets
+  if @recall(streets, scene) is some(rest) { return rest }
+  @route = try search.route_from(scene, there => @recall(streets, there))
+  @start = scene
+  @route
+}
+
+fn Guide.recall(self, streets: Streets, scene: Scene) -> List<Move>? {
   var along = @start
   for i, move in @route {
     if along == scene { return copy @route[i..] }
     along = follow(streets, along, move)
   }
 
-  @route = try find_route(streets, scene)
-  @start = scene
-  @route
+  none
 }
 
 // Goes back to the latest scene that has a route, as the start always does. The search can miss a
-// route from one scene and find one from the next, so none may be skipped unless it's a repeat.
-fn Guide.moves_to_undo(edit self, game: Game) -> Int {
+// route from one scene and find one from the next, so none may be skipped.
+fn Guide.moves_to_undo(edit self, game: Game, edit search: Search) -> Int {
+  proved require identical(search.streets, game.place.streets)
   claim are_dead_ends(game, result)
 
-  streets = game.place.streets
-  var dead_ends = Set<Scene>()
   for count in 1..game.now.turns {
-    invariant every scene in dead_ends { is_dead_end(streets, scene) }
-
     earlier = game.past[game.past.size - count].scene
-    if dead_ends.has(earlier) { continue }
-    if @route_from(streets, earlier) is not none { return count }
-    dead_ends.add(earlier)
+    if @route_from(earlier, edit search) is not none { return count }
   }
 
   game.now.turns

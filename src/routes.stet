@@ -37,7 +37,7 @@ fn add_flag(edit flags: Int, is_set: Bool) {
   flags = flags * 2 + if is_set { 1 } else { 0 }
 }
 
-const all_moves: List<Move> = Direction.all.map(direction => Move.walk(direction))
+pub const all_moves: List<Move> = Direction.all.map(direction => Move.walk(direction))
   + Direction.all.map(direction => Move.wriggle(direction))
   + [Move.wait, Move.sleep]
 

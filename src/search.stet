@@ -1,0 +1,107 @@
+// The search behind a hint. find_route forgets a garland once the dog has walked away from it, so
+// where that finds nothing, this tries every walk round, and calls it again after each delivery.
+// Making find_route itself look harder would change the neighborhood that a seed gives.
+import ./rounds { is_dead_end, is_delivery, opens_a_route, step_round }
+import ./routes { all_moves, find_route }
+import ./scene { Move, Scene }
+import ./streets { Streets }
+
+// Keeps what it has tried in vain, since a wandering dog comes back to the same scenes many times.
+pub type Search { pub readonly streets: Streets, searched: Set<Scene>, walked: Set<Scene> }
+  claim have_no_route(@streets, @searched)
+  claim lead_nowhere(@streets, @walked, @walked.size)
+
+pub fn Search.new(streets: Streets) -> Search { Search { streets, searched: Set(), walked: Set() } }
+
+// `recall` gives the rest of a route that's already known, if a scene is on one.
+pub fn Search.route_from(edit self, scene: Scene, recall: fn(Scene) -> List<Move>?) -> List<Move>? {
+  claim identical(@streets, old @streets)
+  claim if result is none { is_dead_end(@streets, scene) } by {
+    prove every walk: [Move] { not opens_a_route(@streets, scene, walk) } by {
+      no_walk_helps(@streets, @walked, scene, walk)
+    }
+  }
+
+  direct_route(@streets, scene, edit @searched, recall) else @route_round(scene, recall)
+}
+
+fn direct_route(
+  streets: Streets,
+  scene: Scene,
+  edit searched: Set<Scene>,
+  recall: fn(Scene) -> List<Move>?,
+) -> List<Move>? {
+  proved require have_no_route(streets, searched)
+  claim have_no_route(streets, searched)
+  claim if result is none { find_route(streets, scene) is none }
+
+  if searched.has(scene) { return none }
+  route = recall(scene) else find_route(streets, scene)
+  if route is none { searched.add(scene) }
+  route
+}
+
+// Tries the shortest walks first. The scenes that this adds to `walked` are also its queue.
+fn Search.route_round(edit self, start: Scene, recall: fn(Scene) -> List<Move>?) -> List<Move>? {
+  claim identical(@streets, old @streets)
+  claim if result is none { @walked.has(start) }
+
+  first = @walked.size
+  var done = first, walks: List<List<Move>> = [[]]
+  @walked.add(start)
+  while done < @walked.size {
+    invariant done <= @walked.size and @walked.has(start)
+    invariant have_no_route(@streets, @searched) and lead_nowhere(@streets, @walked, done)
+
+    scene = copy @walked.key_at(done)
+    for i, move in all_moves {
+      invariant done < @walked.size and @walked.key_at(done) == scene and @walked.has(start)
+      invariant have_no_route(@streets, @searched) and lead_nowhere(@streets, @walked, done)
+      invariant every j in 0..i { gains_nothing(@streets, @walked, scene, all_moves[j]) }
+
+      next = step_round(@streets, scene, move) else continue
+      walk = walks[done - first] + [move]
+      if is_delivery(scene, next)
+          and direct_route(@streets, next, edit @searched, recall) is some(rest) {
+        @walked.clear()  // These weren't all in vain.
+        return walk + rest
+      }
+
+      if @walked.add(next) { walks.push(walk) }
+    }
+
+    done += 1
+  }
+
+  none
+}
+
+spec fn have_no_route(streets: Streets, scenes: Set<Scene>) -> Bool {
+  every scene in scenes { find_route(streets, scene) is none }
+}
+
+// Says whether this move, if it's part of a walk round, stays among these scenes and opens no
+// route.
+spec fn gains_nothing(streets: Streets, scenes: Set<Scene>, scene: Scene, move: Move) -> Bool {
+  next = step_round(streets, scene, move) else return true
+  scenes.has(next) and if is_delivery(scene, next) { find_route(streets, next) is none }
+}
+
+// Says whether no move gains anything from the first `count` of these scenes.
+spec fn lead_nowhere(streets: Streets, scenes: Set<Scene>, count: Int) -> Bool {
+  count <= scenes.size and every i in 0..count {
+    every move in all_moves { gains_nothing(streets, scenes, scenes.key_at(i), move) }
+  }
+}
+
+proof fn no_walk_helps(streets: Streets, scenes: Set<Scene>, scene: Scene, walk: [Move]) {
+  require lead_nowhere(streets, scenes, scenes.size) and scenes.has(scene)
+
+  claim not opens_a_route(streets, scene, walk)
+
+  if walk.first() is some(move) and step_round(streets, scene, move) is some(next) {
+    prove all_moves.has(move)
+    prove gains_nothing(streets, scenes, scene, move)
+    no_walk_helps(streets, scenes, next, walk[1..])
+  }
+}
