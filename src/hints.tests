@@ -97,6 +97,23 @@ test "a hint sees a garland that lies in front of a gap" {
   expect hints_lead_to_sleep(edit session)
 }
 
+// A fresh search misses the way on from where the second hint here leaves the dog.
+test "where a hint's moves have led, a hint still knows the way after giving other advice" {
+  set_time_limit(120s)
+  var session = Session(neighborhood.generate(367))
+  _ = session.respond(
+    "eeeennwnnwnnsseeeess, b w, e, b e, weesnwwnnwwwwnnwnnwwwsswwwwwwsseesse, b w, eewwnnsn, b w, "
+      + "wsssnnnnnnssssss"
+  )
+  for moves in ["nww, wriggle n, s", "eenneeeee"] {
+    expect session.respond("hint").ends_with(":\n{moves}\n")
+    _ = session.respond(moves)
+  }
+
+  _ = session.respond("restart, hint, undo")
+  expect hints_lead_to_sleep(edit session)
+}
+
 // A slow model of when a hint has to see a way: if there's a route from here, or the dog can walk
 // round and nose a garland in, with the others left where they lie, and it has to from there.
 fn must_see_a_way(streets: Streets, start: Scene) -> Bool {
