@@ -21,7 +21,20 @@ spec fn are_dead_ends(game: Game, count: Int) -> Bool {
   }
 }
 
+spec fn Guide.knows_the_way(self, streets: Streets, scene: Scene) -> Bool {
+  @recall(streets, scene) is not none
+}
+
 pub fn Guide.advise(edit self, game: Game) -> Hint {
+  // A way that's known is never forgotten, and a player who is on it is never told to undo.
+  claim every scene: Scene {
+    if (old self).knows_the_way(game.place.streets, scene) {
+      @knows_the_way(game.place.streets, scene)
+    }
+  }
+
+  claim if (old self).knows_the_way(game.place.streets, game.now.scene) { result is not :undo(_) }
+
   // The player is never sent back past a place that the search can finish from, even if they'd have
   // to walk round to a garland first.
   claim if result is :undo(count) {
