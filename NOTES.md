@@ -29,6 +29,7 @@
 - Undo counts single moves, and not lines. A restart counts as one, and sleep can be undone too, so the game waits for `quit` or the end of its input.
 - Each garland received is one blessing. Minutes slept are 480, less one for each turn, but at least 40. Undone turns don't count.
 - A hint sees a way if the dog can walk round to a garland in front of a waiting shy dog's gap, nose it in, and get a hint from there. On the walk it may wait, be honored and step over garlands, but it sheds none and pushes none along. A more roundabout way may be missed.
+- A hint remembers every route that it has advised, and gives it again to a dog that's back on it.
 - A hint comes within a few seconds, even after 1,500 moves of wandering.
 - A hint that sees no way to bed advises the fewest undos after which it sees one.
 - The report counts only worn garlands as slept on. A loose one on the bed is left out for the public.

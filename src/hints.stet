@@ -8,11 +8,16 @@ import ./streets { Streets }
 
 pub type Hint = go(List<Move>) | undo(count: Int) | keep_sleeping
 
-// Remembers the route that it last advised. A fresh search from partway along a route could miss
-// the rest of it, and a player who follows the hints should never be sent back.
-pub type Guide { start: Scene, route: List<Move> }
+// Remembers the way on from each scene of every route that it has advised. A fresh search from
+// partway along a route could miss the rest, and a player who follows the hints should never be
+// sent back.
+pub type Guide { known: Map<Scene, List<Move>> }
 
-pub fn Guide.new(place: Neighborhood) -> Guide { Guide { start: place.start, route: place.route } }
+pub fn Guide.new(place: Neighborhood) -> Guide {
+  var guide = Guide { known: Map() }
+  guide.remember(place.streets, place.start, place.route)
+  guide
+}
 
 // Says whether every undo of fewer moves than this leads to a dead end.
 spec fn are_dead_ends(game: Game, count: Int) -> Bool {
@@ -21,19 +26,10 @@ spec fn are_dead_ends(game: Game, count: Int) -> Bool {
   }
 }
 
-spec fn Guide.knows_the_way(self, streets: Streets, scene: Scene) -> Bool {
-  @recall(streets, scene) is not none
-}
-
 pub fn Guide.advise(edit self, game: Game) -> Hint {
   // A way that's known is never forgotten, and a player who is on it is never told to undo.
-  claim every scene: Scene {
-    if (old self).knows_the_way(game.place.streets, scene) {
-      @knows_the_way(game.place.streets, scene)
-    }
-  }
-
-  claim if (old self).knows_the_way(game.place.streets, game.now.scene) { result is not :undo(_) }
+  claim every scene, _ in old @known { @known.has(scene) }
+  claim if (old @known).has(game.now.scene) { result is not :undo(_) }
 
   // The player is never sent back past a place that the search can finish from, even if they'd have
   // to walk round to a garland first.
@@ -52,21 +48,17 @@ fn Guide.route_from(edit self, scene: Scene, edit search: Search) -> List<Move>?
   claim identical(search.streets, old search.streets)
   claim if result is none { is_dead_end(search.streets, scene) }
 
-  streets = copy search.streets
-  if @recall(streets, scene) is some(rest) { return rest }
-  @route = try search.route_from(scene, there => @recall(streets, there))
-  @start = scene
-  @route
+  route = try search.route_from(scene, @known)
+  @remember(search.streets, scene, route)
+  route
 }
 
-fn Guide.recall(self, streets: Streets, scene: Scene) -> List<Move>? {
-  var along = @start
-  for i, move in @route {
-    if along == scene { return copy @route[i..] }
-    along = follow(streets, along, move)
+fn Guide.remember(edit self, streets: Streets, start: Scene, route: [Move]) {
+  var scene = start
+  for i, move in route {
+    @known[scene] = copy route[i..]
+    scene = follow(streets, scene, move)
   }
-
-  none
 }
 
 // Goes back to the latest scene that has a route, as the start always does. The search can miss a

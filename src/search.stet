@@ -13,8 +13,8 @@ pub type Search { pub readonly streets: Streets, searched: Set<Scene>, walked: S
 
 pub fn Search.new(streets: Streets) -> Search { Search { streets, searched: Set(), walked: Set() } }
 
-// `recall` gives the rest of a route that's already known, if a scene is on one.
-pub fn Search.route_from(edit self, scene: Scene, recall: fn(Scene) -> List<Move>?) -> List<Move>? {
+// Takes up a route that's already known, if it comes to a scene that has one.
+pub fn Search.route_from(edit self, scene: Scene, known: Map<Scene, List<Move>>) -> List<Move>? {
   claim identical(@streets, old @streets)
   claim if result is none { is_dead_end(@streets, scene) } by {
     prove every walk: [Move] { not opens_a_route(@streets, scene, walk) } by {
@@ -22,27 +22,28 @@ pub fn Search.route_from(edit self, scene: Scene, recall: fn(Scene) -> List<Move
     }
   }
 
-  direct_route(@streets, scene, edit @searched, recall) else @route_round(scene, recall)
+  direct_route(@streets, scene, edit @searched, known) else @route_round(scene, known)
 }
 
 fn direct_route(
   streets: Streets,
   scene: Scene,
   edit searched: Set<Scene>,
-  recall: fn(Scene) -> List<Move>?,
+  known: Map<Scene, List<Move>>,
 ) -> List<Move>? {
   proved require have_no_route(streets, searched)
   claim have_no_route(streets, searched)
   claim if result is none { find_route(streets, scene) is none }
 
+  if known.get(scene) is some(route) { return route }
   if searched.has(scene) { return none }
-  route = recall(scene) else find_route(streets, scene)
+  route = find_route(streets, scene)
   if route is none { searched.add(scene) }
   route
 }
 
 // Tries the shortest walks first. The scenes that this adds to `walked` are also its queue.
-fn Search.route_round(edit self, start: Scene, recall: fn(Scene) -> List<Move>?) -> List<Move>? {
+fn Search.route_round(edit self, start: Scene, known: Map<Scene, List<Move>>) -> List<Move>? {
   claim identical(@streets, old @streets)
   claim if result is none { @walked.has(start) }
 
@@ -62,7 +63,7 @@ fn Search.route_round(edit self, start: Scene, recall: fn(Scene) -> List<Move>?)
       next = step_round(@streets, scene, move) else continue
       walk = walks[done - first] + [move]
       if is_delivery(scene, next)
-          and direct_route(@streets, next, edit @searched, recall) is some(rest) {
+          and direct_route(@streets, next, edit @searched, known) is some(rest) {
         @walked.clear()  // These weren't all in vain.
         return walk + rest
       }

@@ -5,7 +5,7 @@ import ./sketches { Sketch, at, sketch }
 fn missed_route(place: Sketch) -> List<Move>? {
   expect find_route(place.streets, place.scene) is none
   var search = Search(place.streets)
-  search.route_from(place.scene, _ => none)
+  search.route_from(place.scene, Map())
 }
 
 // From here, the quick way to the west of the garland pushes it into a dead end.
@@ -46,12 +46,8 @@ test "there's no way round through an opening that the dog doesn't fit" {
 
 test "after a delivery, the search takes up a route that's already known" {
   lanes = sketch(corner)
-  known: List<Move> = [:wait, :wait]
-  var search = Search(lanes.streets)
-  route = search.route_from(lanes.scene, there => {
-    if there.shy_dogs_waiting() == 0 { known } else { none }
-  })
-
   walk = [Direction.west, :west, :south, :south, :east, :east].map(way => Move.walk(way))
-  expect route == walk + known
+  rest: List<Move> = [:wait, :wait]
+  var search = Search(lanes.streets)
+  expect search.route_from(lanes.scene, Map.of_pairs([(lanes.after(walk), rest)])) == walk + rest
 }
