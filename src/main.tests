@@ -53,3 +53,14 @@ test "neighborhood 4 plays as README.md shows" with scenarios {
     expect run_command("4", input: "wwnnnnwwwwnnn\n").stdout == "{greeting}{shown}\n\n"
   })
 }
+
+test "the greeting explains a garland in an alley, which looks like a heap" with scenarios {
+  set_time_limit(120s)
+  with_game(() => {
+    shown = run_command("88", input: "eesswwww, wriggle e, w\n").stdout
+    expect shown.contains("*2( @3")
+    expect shown.contains(
+      "\n*1= *2( *3+ garlands in an opening: the number is still the opening's width\n\n"
+    )
+  })
+}
