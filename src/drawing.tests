@@ -64,3 +64,21 @@ test "a heap shows its size, and a neighbor with nothing left to give shows no n
   lane.scene.ground = [1, 2, 2, 2, 3, 3].map(x => at(x))
   expect map_lines(lane.streets, lane.scene) == [" @1 *  *3 *2 R1 M "]
 }
+
+// Returns the legend's entry for a square. Its columns are at least four spaces apart.
+fn explanation(symbol: Str) -> Text? {
+  for entry in legend.lines().flat_map(line => line.split_text("    ").list()) {
+    if entry.words().has(symbol) { return entry }
+  }
+
+  none
+}
+
+test "the legend says that an opening's number is a width, whatever lies in it" {
+  var lane = sketch("@.")
+  lane.streets.set(at(1), each(Tile.gate, :alley(2), :door(3)))
+  lane.scene.ground = List.filled(each(0..4), at(1))
+  meaning = explanation(square(lane.streets, lane.scene, at(1))) else panic("not in the legend")
+  expect meaning.contains("width") or meaning.contains("3 or more")
+  expect not meaning.contains("heap")
+}
