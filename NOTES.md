@@ -2,7 +2,6 @@
 
 ## Open questions
 - Does "walk round and nose it in" include pushing that same garland away from its gap and back? It's taken that this is one of the more roundabout ways that a hint may miss.
-- Is a width "plain to see" with a garland on it? A garland in an alley for width 2 is drawn `*2(`, which is close to `*2`, a heap of two, and the game's legend doesn't explain it. Telling them apart better would take wider squares, or another mark for heaps.
 
 ## Rules that must always hold
 1. Every neighborhood that I'm given can be finished from its start. I may get stuck later, which is what undo is for.

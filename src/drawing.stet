@@ -9,6 +9,7 @@ pub const legend = """
   =1= a gate: width 1 only        )2( an alley: width 2 or less
   +3+ a front door: 3 or more     :0: a gap: only a garland fits
    d  a shy dog, (d) if honored    *  a garland, or *2 a heap    zZz bed
+  *1= *2( *3+ garlands in an opening: the number is still the opening's width
   """
 
 fn symbol(tile: Tile) -> Text {
