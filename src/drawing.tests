@@ -57,6 +57,12 @@ test "the status accounts for every garland" {
     == ["Width 3, facing east. Garlands: 2 worn, 4 to come, 5 loose, 1/3 on shy dogs."]
 }
 
+test "the status counts each garland of a heap" {
+  var lane = sketch("@..")
+  for x in 0..3 { lane.scene.ground += List.filled(each(0..3), at(x)) }
+  expect status_lines(lane.streets, lane.scene)[0].contains(" {lane.scene.ground.size} loose,")
+}
+
 test "a heap shows its size, and a neighbor with nothing left to give shows no number" {
   var lane = sketch("@..,,,")
     .and_neighbor(:ram, basket: 1, left: 4, right: 4)

@@ -64,3 +64,28 @@ test "the greeting explains a garland in an alley, which looks like a heap" with
     )
   })
 }
+
+test "two garlands on one square are both left out for the public" with scenarios {
+  set_time_limit(120s)
+  with_game(() => {
+    moves = "sswwwwwwnnwwwwnnnnww, wriggle e, weessssssww, wriggle w, w, wriggle n, nnn, "
+      + "wriggle w, esswwsseeeeeess, wriggle w, eww, sleep\n"
+    report = """
+      CLOSING REPORT
+      Blessings received: 7
+        1 from Uncle Ram, for right of way in traffic
+        1 from Aunt Maya, for dropped momos
+        2 from Aunt Sarita, for a glossy coat
+        3 from Aunt Tara, for victory over monkeys
+      Shy dogs honored: 3, all thanks to you
+      Garlands slept on: 2
+      Garlands left out for the public: 2
+      Minutes on duty: 59 (the cat claims it can be done in 59)
+      Minutes slept: 421
+      Finding: sufficiently blessed.
+      """
+    shown = run_command("70", input: moves).stdout
+    expect shown.contains("Garlands: 2 worn, 0 to come, 2 loose, 3/3 on shy dogs.")
+    expect shown.contains(report)
+  })
+}

@@ -2,7 +2,7 @@ import ./grid { Area }
 import ./neighborhood { Neighborhood }
 import ./neighbors { Neighbor }
 import ./scene { Move }
-import ./sketches { sketch, small_neighborhood }
+import ./sketches { at, sketch, small_neighborhood }
 
 test "the report lists blessings received and minutes slept" {
   var game = Game(small_neighborhood())
@@ -42,6 +42,17 @@ test "the report counts each garland received, even if it was shed, and none tha
     "Garlands slept on: 2",
     "Garlands left out for the public: 1",
   ]
+}
+
+test "the report counts every garland, however they're heaped, and even on the bed" {
+  worn = each(0..3)
+  var lane = sketch("..@z", worn)
+  for x in [0, 1, 3] { lane.scene.ground += List.filled(each(0..4), at(x)) }
+  var game = Game(Neighborhood.of(lane.streets, lane.scene) else panic("it can be finished"))
+  for move in [Move.walk(:east), :sleep] { game.play(move) }
+  report = closing_report(game)
+  expect report.contains("slept on: {worn}\n")
+  expect report.contains("left out for the public: {lane.scene.ground.size}\n")
 }
 
 test "the slowest dog still gets forty winks" {
