@@ -1,4 +1,4 @@
-import ./sketches { at, sketch }
+import ./sketches { at, gets_into, is_said_to_fit, sketch }
 
 test "each thing has its symbol" {
   lane = sketch("#z@*=)+,,,:d", worn: 1).and_neighbor(:kamala, basket: 2, left: 7, right: 9)
@@ -87,4 +87,19 @@ test "the legend says that an opening's number is a width, whatever lies in it" 
   meaning = explanation(square(lane.streets, lane.scene, at(1))) else panic("not in the legend")
   expect meaning.contains("width") or meaning.contains("3 or more")
   expect not meaning.contains("heap")
+}
+
+test "what the legend says of an opening is the rule that's applied" {
+  (tile, width) = (each(Tile.gate, :alley(2), :door(3)), each(1..=8))
+  entry = explanation(symbol(tile)) else panic("not in the legend")
+  (_, some(rule)) = entry.cut(':') else panic("it gives no rule")
+  expect is_said_to_fit(rule, width) == gets_into(tile, width)
+}
+
+test "what the status says of an opening is the rule that's applied" {
+  tile = each(Tile.gate, :gap, :alley(2), :alley(7), :door(3), :door(5))
+  var lane = sketch("@.")
+  lane.streets.set(at(each(0, 1)), tile)
+  width = each(1..=8)
+  expect is_said_to_fit(status_lines(lane.streets, lane.scene)[1], width) == gets_into(tile, width)
 }

@@ -89,3 +89,62 @@ test "two garlands on one square are both left out for the public" with scenario
     expect shown.contains(report)
   })
 }
+
+test "the greeting and help explain the game in these words" with scenarios {
+  set_time_limit(120s)
+  with_game(() => {
+    rules = """
+      Get a garland to each shy dog, then sleep on the bed. To deliver one, stand
+      beside the gap, wriggle away from it, and nose the garland through.
+      Neighbors come for you inside their courtyards. Once beside you, they hang
+      all they have on you, and each garland adds 1 to your width. One that you
+      shed stays off, since a dog of your standing does not garland itself. So
+      choose who catches you, and when.
+      """
+    legend = """
+      @1  you, and your width         K2  a neighbor, with 2 garlands to give
+      =1= a gate: width 1 only        )2( an alley: width 2 or less
+      +3+ a front door: 3 or more     :0: a gap: only a garland fits
+       d  a shy dog, (d) if honored    *  a garland, or *2 a heap    zZz bed
+      *1= *2( *3+ garlands in an opening: the number is still the opening's width
+      """
+    commands = """
+      n e s w      Walk. Run steps together, as in nnee.
+      wriggle [w]  Back out of one garland, straight back or the way you say (b).
+      nose [e]     Push a garland along. Walking into it does the same.
+      wait         Let them come to you (z).
+      sleep        Lie down, once you're on the bed.
+      undo [5]     Take back one move, or several (u). restart takes back all.
+      hint         Think of what to do next, or how far to undo. It can miss a way.
+      Also look, help and quit. Join commands with commas: ee, wriggle, nose
+      """
+    greeting = run_command("4").stdout
+    expect greeting.contains("\n\n{legend}\n\n█")
+    expect run_command("4", input: "help\n").stdout
+      == "{greeting}{rules}\n\n{legend}\n\n{commands}\n\n"
+  })
+}
+
+test "a door that refuses a wriggle says what it wants" with scenarios {
+  set_time_limit(120s)
+  with_game(() => {
+    shown = run_command("4", input: "wwnnnnwwwwnnn, wriggle s, ww\nwriggle s\n").stdout
+    expect shown.contains("\nTo the south: a front door, for width 3 or more.\n")
+    expect shown.ends_with(
+      "\n\nThis door wants 3 or more. You are 3, and a wriggle makes you 2.\n\n"
+    )
+  })
+}
+
+test "a gate shows its width with a garland in it, and once that's undone" with scenarios {
+  set_time_limit(120s)
+  with_game(() => {
+    nosed = run_command("189", input: "ssww, wriggle s, n\n").stdout
+    expect nosed.contains("\n███*1=███=1=█")
+      and nosed.contains("To the north: a gate, for width 1.")
+
+    both = run_command("189", input: "ssww, wriggle s, n\nundo\n").stdout
+    undone = both.strip_prefix(nosed) else panic("the same moves print the same")
+    expect undone.contains("\n███=1=███=1=█") and undone.contains("\n███ *  . ")
+  })
+}

@@ -1,4 +1,4 @@
-import ./sketches { Sketch, at, sketch }
+import ./sketches { Sketch, at, gets_into, is_said_to_fit, sketch }
 
 const east = Move.walk(:east)
 
@@ -61,4 +61,34 @@ test "whatever the move, an opening's refusal gives its number, and then the dog
     numbers = excuse(refusal).bytes.filter_map(byte => byte.to_digit(10)).map(digit => Int(digit))
     expect numbers[..2] == [number, 1 + lane.scene.worn]
   }
+}
+
+test "what a refusal says of an opening is the rule that's applied" {
+  tile = each(Tile.gate, :gap, :alley(2), :alley(6), :door(3), :door(5))
+  move = each(east, Move.wriggle(:east))
+  var lane = sketch("@.", worn: each(1..8))
+  lane.streets.set(at(1), tile)
+  _ = lane.after([move]) catch refusal {
+    for width in 1..=8 {
+      expect is_said_to_fit(excuse(refusal), width) == gets_into(tile, width, move)
+    }
+  }
+}
+
+test excuse {
+  :no_room(:gate, 4)                => "The gate has room for width 1, and you are 4. Such is fame."
+  :no_room(:alley(2), 4)            => "The alley is 2 wide, and you are 4. It was built for lesser dogs."
+  :no_room(:door(5), 2)             => "This door is for dogs of width 5 or more. At 2, you go unrecognized."
+  :no_room(:gap, 2)                 => "The gap is 0 wide: only a garland fits. Wriggle away from it, then nose one through."
+  :no_room(:wall, 2)                => "The wall has not been told who you are."
+  :no_room_to_wriggle(:gate, 4)     => "The gate has room for width 1. You are 4, and a wriggle only makes you 3."
+  :no_room_to_wriggle(:alley(2), 5) => "The alley is 2 wide. You are 5, and a wriggle only makes you 4."
+  :no_room_to_wriggle(:door(5), 3)  => "This door wants 5 or more. You are 3, and a wriggle makes you 2."
+}
+
+test "the log names the opening that the dog has gone into" {
+  expect last_turn(sketch("@="), [east]) == ["You slide under the gate, incognito."]
+  expect last_turn(sketch("@)", worn: each(0, 1)), [east])[0].starts_with("The alley ")
+  expect last_turn(sketch("@+", worn: 2), [east])[0]
+    .starts_with("You are waved through the front door.")
 }

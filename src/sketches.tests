@@ -62,3 +62,25 @@ pub fn small_neighborhood() -> Neighborhood {
   place = sketch("@=,,,..:d\nz+,,,####").and_neighbor(:kamala, basket: 3, left: 2, right: 4)
   Neighborhood.of(place.streets, place.scene) else panic("it can be finished")
 }
+
+// Says whether a dog that's this wide once it has moved gets into the opening, by the real rules.
+pub fn gets_into(tile: Tile, width: Int, move: Move = :walk(:east)) -> Bool {
+  var lane = sketch("@.", worn: if move is :wriggle(_) { width } else { width - 1 })
+  lane.streets.set(at(1), tile)
+  (lane.after([move]).dog == at(1)) catch _ { false }
+}
+
+// Reads what the game says of an opening as a player would, and says whether it allows this width.
+pub fn is_said_to_fit(words: Str, width: Int) -> Bool {
+  digit = words.bytes.filter_map(byte => byte.to_digit(10)).first() else panic("it has no number")
+  limit = Int(digit)
+  if words.contains("{limit} or more") { return width >= limit }
+  if ["{limit} or less", "is {limit} wide", "room for width {limit}"].any(
+    limits => words.contains(limits)
+  ) {
+    return width <= limit
+  }
+
+  expect words.contains("width {limit}")
+  width == limit
+}
