@@ -148,3 +148,19 @@ test "a gate shows its width with a garland in it, and once that's undone" with 
     expect undone.contains("\n███=1=███=1=█") and undone.contains("\n███ *  . ")
   })
 }
+
+test "a walk round delivers a garland, and the game goes on to the cat's usual time"
+    with scenarios {
+  set_time_limit(120s)
+  with_game(() => {
+    moves = """
+      wwsswwssssee, wriggle n, see, wriggle w
+      wnneess
+      eeee, wriggle n, nnnnnssssss, wriggle n, sssewnnnnwwwwnnwwwwnnwwnwes
+      wriggle e, essssssss, sleep
+      """
+    shown = run_command("140", input: moves).stdout
+    expect shown.contains("Garlands: 1 worn, 4 to come, 0 loose, 2/3 on shy dogs.")
+    expect shown.contains("Minutes on duty: 79 (the cat claims it can be done in 73)\n")
+  })
+}

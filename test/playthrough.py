@@ -1,9 +1,12 @@
 #!/usr/bin/env python3
 """Plays the built program through pipes, a line at a time, by typing what its hints say."""
+import hashlib
 import os
+import random
 import re
 import signal
 import subprocess
+import time
 
 UNKNOWN = "You do not know that trick"
 STATUS = re.compile(r"Width (\d), .* (\d) worn, (\d) to come, (\d) loose, (\d)/3 on shy dogs")
@@ -23,6 +26,7 @@ def say(game, line):
 
 
 def play(seed, opening="look"):
+    """Plays to the end, and returns the first map and the cat's time."""
     command = [os.environ["PROGRAM"], str(seed)]
     pipe = subprocess.PIPE
     with subprocess.Popen(command, stdin=pipe, stdout=pipe, encoding="utf-8") as game:
@@ -31,7 +35,9 @@ def play(seed, opening="look"):
         assert len(OPENING.findall("".join(first_map))) == 2 + 5, (seed, first_map)
         say(game, opening)
         for _ in range(9):
+            asked = time.monotonic()
             advice = say(game, "hint").split(":")[1]
+            assert time.monotonic() - asked < 20, seed  # A few seconds, on a slow and busy machine.
             reply = say(game, " ".join(advice.split()))
             width, *garlands = map(int, STATUS.search(reply).groups())
             assert sum(garlands) == 7 and width == garlands[0] + 1, (seed, reply)
@@ -41,14 +47,25 @@ def play(seed, opening="look"):
         assert "Minutes slept" in reply and reply.count("(d)") == 3, (seed, reply)
         game.communicate("quit\n")
         assert game.returncode == 0
+        return "".join(first_map) + re.search(r"done in \d+", reply).group()
 
 
 if __name__ == "__main__":
     signal.alarm(300)
-    for seed in [*range(40), -1, -(2**63), 2**63 - 1]:
-        play(seed)
+
+    # Players pass seeds on, so each has to keep its map and the cat's time.
+    places = "".join(play(seed) for seed in [*range(40), -1, -(2**63), 2**63 - 1])
+    digest = hashlib.sha256(places.encode()).hexdigest()
+    assert digest == "f63c186ab35c5f78f4b8f4d38139033769a21625f14b3439fdb0cd6d2c842d03", digest
+
     play(1, opening="wait, " * 100_000 + "undo 99000, help")
 
     # The dog gets stuck, and then paces for a long time. A hint has to look back over all of it.
     stuck = "nnnnnneeeeeesssswwsseeeeeeeenn, b e, b s, weswewnsewns, b w"
     play(1019, opening=f"{stuck}, {'we' * 50_000}")
+
+    # The dog leaves a garland in front of a gap, and wanders. About half of its moves are refused.
+    slip = "eesseess, wriggle w, e, wriggle w, nneeenn, wriggle s"
+    for trial in range(3):
+        moves = random.Random(trial).choices([*"nesw" * 10, "wriggle"], k=3000)
+        play(34, opening="\n".join([slip, *moves]))
