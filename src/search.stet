@@ -101,7 +101,6 @@ proof fn no_walk_helps(streets: Streets, scenes: Set<Scene>, scene: Scene, walk:
   claim not opens_a_route(streets, scene, walk)
 
   if walk.first() is some(move) and step_round(streets, scene, move) is some(next) {
-    prove all_moves.has(move)
     prove gains_nothing(streets, scenes, scene, move)
     no_walk_helps(streets, scenes, next, walk[1..])
   }
