@@ -73,8 +73,8 @@ Of each square of the map:
 
 Of a hint:
 - It only advises an undo when its search finds no way to bed, and never sends you back past a place where the search finds one.
-- It never forgets a place that it has noted a way from, or advises an undo there.
-- Its search tries every walk round to a garland in front of a gap, or to several in turn, and looks for a way on from each delivery. So that it takes only a few seconds, it can miss a more roundabout way, such as one that pushes a garland into place first.
+- That search tries every walk round to a garland in front of a gap, or to several in turn, and looks for a way on from each delivery. It can miss a more roundabout way, such as one that pushes a garland into place first.
+- Once it has noted a way from a place, it always has one, and never advises an undo to a player who is there.
 
 The proofs don't rule out a crash, or a search that never ends.
 
@@ -87,5 +87,7 @@ Each neighborhood is checked as it's made, and it's proved that none skips these
 - That a seed does produce a neighborhood, which passes those checks and has obstacles that block the easy way.
 - That every neighbor gets a turn, which way they step, and who is slow. Where a shed or nosed garland ends up.
 - Putting the squares together into a map, the numbers on heaps and baskets, and the status lines, which give the width of an opening that you're standing in.
-- That a hint's moves lead to bed, that it notes each place along them, and that its undo goes back far enough. Which moves count as a walk round: any that shed no garland and push none along.
-- The commands, the log and the closing report. A script plays some forty neighborhoods to the end through the built program.
+- That a hint's moves lead to bed, that it notes each place along them, and that its undo goes back far enough.
+- That a walk round may have any steps and waits that push no garland along, and that a hint comes within seconds, even after 1,500 moves of wandering.
+- That what the legend, the status and a refusal say of an opening is the rule that's applied.
+- The commands, the log and the closing report. A script plays some forty neighborhoods to the end through the built program, and checks that each keeps its map and the cat's time.
