@@ -1,7 +1,7 @@
 # Notes
 
 ## Open questions
-- Does "walk round and nose it in" include pushing that same garland away from its gap and back? It's taken that this is one of the more roundabout ways that a hint may miss.
+- A `go` to my own square "only logs" its line. It's taken that this draws no map, and that like most of the log it's said once for a line of commands.
 
 ## Rules that must always hold
 1. Every neighborhood that I'm given can be finished from its start. I may get stuck later, which is what undo is for.
@@ -12,6 +12,9 @@
 6. Nobody gets hurt: nobody is stepped on, and I'm never wedged in a place that's too narrow for me.
 7. Every neighborhood keeps its map and the cat's time, and every move does what it did.
 8. If I follow the hints I get to bed, and a hint's own moves never leave me told to undo.
+9. A trip does just what typing its moves would do. It arrives, or it changes nothing.
+10. A trip never gets me an honor, or sheds or moves a garland, that I didn't ask for.
+11. `undo trip` gives back exactly what I had before the trip.
 
 ## Other rules
 - A neighborhood has four neighbors with seven garlands among them. The dog starts behind a gate, and the bed is behind a door for width 3.
@@ -24,10 +27,19 @@
 - Garlands are nosed in a straight line, a whole heap at once. They pass gates and alleys, but not front doors. The dog steps over those that can go no farther.
 - A shy dog takes one garland, and never a second.
 - A refused move takes no time, and cancels the rest of its line. A line with an unknown command does nothing.
-- The log says each thing once for a line of moves, apart from honors, hints, undos and restarts.
-- Undo counts single moves, and not lines. A restart counts as one, and sleep can be undone too, so the game waits for `quit` or the end of its input.
+- The log says each thing once for a line of moves, apart from honors, hints, undos, restarts and the start of a trip.
+- Undo and a hint's advice count single moves, and not lines or trips. A restart counts as one, and sleep can be undone too, so the game waits for `quit` or the end of its input.
+- Every map has columns 1 to 19 numbered above it, and rows 1 to 11 on its right. The outer wall has no numbers.
+- `go` ends on its square, or on the bed, awake. `visit` ends as that neighbor honors the dog, and `deliver` as that shy dog gets a garland. Plain `deliver` takes the shortest trip to any waiting shy dog.
+- If a garland lies in front of the gap, even under the dog, `deliver` walks round and noses it in, and sheds none. Otherwise it walks to that square, wriggles straight away from the gap, and at once noses the garland in.
+- Apart from those endings, a trip has only steps and waits, moves no garland and gets no honor, even on its last turn. It may step over a garland that can go no farther.
+- A trip has the fewest moves possible. In a tie, the first move that differs decides: n, e, s, w, wait, and then wriggle n, e, s, w.
+- A trip logs its moves on one line, as a hint spells them. A `go` to the dog's own square takes no time, isn't a trip on the record, and lets the line go on.
+- A refused trip takes no time, and cancels the rest of its line. The first reason that applies is logged: asleep; a square where no dog could stand; nobody of that name with a garland; no such shy dog waiting; no garland on, or in front of a gap that it could choose; a way only if the neighbors were gone, apart from one being visited; no clear way at this width.
+- Any whole numbers name a square, however far off the map. A name that's none of the seven neighbors' is an unknown command.
+- `undo trip` goes back to just before the latest trip that still has a move on the record, taking back later moves and restarts too. With no such trip it's refused.
 - Each garland received is one blessing. Minutes slept are 480, less one for each turn, but at least 40. Undone turns don't count.
-- A hint sees a way if the dog can walk round to a garland in front of a waiting shy dog's gap, nose it in, and get a hint from there. On the walk it may wait, be honored and step over garlands, but it sheds none and pushes none along. A more roundabout way may be missed.
+- A hint sees a way if the dog can walk round to a garland in front of a waiting shy dog's gap, nose it in, and get a hint from there. On the walk it may wait, be honored and step over garlands, but it sheds none and pushes none along. A more roundabout way may be missed, such as pushing a garland away from its gap and back.
 - A hint remembers every route that it has advised, and gives it again to a dog that's back on it.
 - A hint comes within a few seconds, even after 1,500 moves of wandering.
 - A hint that sees no way to bed advises the fewest undos after which it sees one.
