@@ -9,18 +9,19 @@ A puzzle for the terminal. It is Kukur Tihar, and you are a street dog with plan
 In neighborhood 4, typing `wwnnnnwwwwnnn` prints:
 
 ```
+    1  2  3  4  5  6  7  8  9 10 11 12 13 14 15 16 17 18 19
 ███████████████████████████████████████████████████████████████
-███ .  .  .  .  .       ███ .  .  .  .  . ███ d ███         ███
-███ .  .  K1 .  . █████████ .  .  .  R  @4███:0:███   ███   ███
-███ .  .  .  .  .       ███ .  .  .  .  . ███               ███
-███   █████████   ███   █████████+3+███   ███)3(███   ███   ███
-███ .  .  .  .  . ███   )4(         ███               ███   ███
-███ .  .  B2 .  . ███████████████   █████████   ███   ███   ███
-███ .  .  .  .  . ███zZz+3+   ███   ███               ███   ███
-███████████████   █████████   █████████   ███   ███   █████████
-███   ███ d :0:   +5+ .  .  .  .  . ███   ███   ███   =1=   ███
-███   █████████   ███ .  .  T1 .  . █████████   ███████████████
-███                   .  .  .  .  . ███         )3(   :0: d ███
+███ .  .  .  .  .       ███ .  .  .  .  . ███ d ███         ███ 1
+███ .  .  K1 .  . █████████ .  .  .  R  @4███:0:███   ███   ███ 2
+███ .  .  .  .  .       ███ .  .  .  .  . ███               ███ 3
+███   █████████   ███   █████████+3+███   ███)3(███   ███   ███ 4
+███ .  .  .  .  . ███   )4(         ███               ███   ███ 5
+███ .  .  B2 .  . ███████████████   █████████   ███   ███   ███ 6
+███ .  .  .  .  . ███zZz+3+   ███   ███               ███   ███ 7
+███████████████   █████████   █████████   ███   ███   █████████ 8
+███   ███ d :0:   +5+ .  .  .  .  . ███   ███   ███   =1=   ███ 9
+███   █████████   ███ .  .  T1 .  . █████████   ███████████████ 10
+███                   .  .  .  .  . ███         )3(   :0: d ███ 11
 ███████████████████████████████████████████████████████████████
 Width 4, facing north. Garlands: 3 worn, 4 to come, 0 loose, 0/3 on shy dogs.
 

@@ -83,10 +83,23 @@ fn square(streets: Streets, scene: Scene, spot: Spot) -> Text {
   if heap == 1 { " * " } else { " *{heap}" }
 }
 
-pub fn map_lines(streets: Streets, scene: Scene) -> List<Text> {
+fn map_lines(streets: Streets, scene: Scene) -> List<Text> {
   List.filled_by(streets.rows, y => {
     List.filled_by(streets.columns, x => square(streets, scene, Spot { x, y })).join("")
   })
+}
+
+// Adds the numbers by which a trip names a square. The outer wall has none.
+pub fn numbered_map_lines(streets: Streets, scene: Scene) -> List<Text> {
+  var heading = "  "
+  for x in 1..streets.columns - 1 { heading += "{x}".pad_start(3) }
+
+  var lines: List<Text> = [heading]
+  for y, row in map_lines(streets, scene) {
+    lines.push(if 0 < y < streets.rows - 1 { "{row} {y}" } else { row })
+  }
+
+  lines
 }
 
 fn describe_opening(tile: Tile) -> Text? {

@@ -5,6 +5,17 @@ test "each thing has its symbol" {
   expect map_lines(lane.streets, lane.scene) == ["███zZz @2 * =1=)2(+3+ .  K2 . :0: d "]
 }
 
+test "columns and rows are numbered, apart from the outer wall" {
+  block = sketch("#####\n#..z#\n#.@.#\n#####")
+  expect numbered_map_lines(block.streets, block.scene) == [
+    "    1  2  3",
+    "███████████████",
+    "███      zZz███ 1",
+    "███    @1   ███ 2",
+    "███████████████",
+  ]
+}
+
 test "garlands on the ground hide no width, and nothing hides them" {
   var lane = sketch("z@.=)+,:d").and_neighbor(:kamala, basket: 0, left: 6, right: 6)
   lane.scene.ground = [0, 1, 2, 2, 3, 4, 5, 6].map(x => at(x))

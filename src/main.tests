@@ -29,18 +29,19 @@ test "neighborhood 4 plays as README.md shows" with scenarios {
   set_time_limit(120s)
   with_game(() => {
     shown = """
+          1  2  3  4  5  6  7  8  9 10 11 12 13 14 15 16 17 18 19
       ███████████████████████████████████████████████████████████████
-      ███ .  .  .  .  .       ███ .  .  .  .  . ███ d ███         ███
-      ███ .  .  K1 .  . █████████ .  .  .  R  @4███:0:███   ███   ███
-      ███ .  .  .  .  .       ███ .  .  .  .  . ███               ███
-      ███   █████████   ███   █████████+3+███   ███)3(███   ███   ███
-      ███ .  .  .  .  . ███   )4(         ███               ███   ███
-      ███ .  .  B2 .  . ███████████████   █████████   ███   ███   ███
-      ███ .  .  .  .  . ███zZz+3+   ███   ███               ███   ███
-      ███████████████   █████████   █████████   ███   ███   █████████
-      ███   ███ d :0:   +5+ .  .  .  .  . ███   ███   ███   =1=   ███
-      ███   █████████   ███ .  .  T1 .  . █████████   ███████████████
-      ███                   .  .  .  .  . ███         )3(   :0: d ███
+      ███ .  .  .  .  .       ███ .  .  .  .  . ███ d ███         ███ 1
+      ███ .  .  K1 .  . █████████ .  .  .  R  @4███:0:███   ███   ███ 2
+      ███ .  .  .  .  .       ███ .  .  .  .  . ███               ███ 3
+      ███   █████████   ███   █████████+3+███   ███)3(███   ███   ███ 4
+      ███ .  .  .  .  . ███   )4(         ███               ███   ███ 5
+      ███ .  .  B2 .  . ███████████████   █████████   ███   ███   ███ 6
+      ███ .  .  .  .  . ███zZz+3+   ███   ███               ███   ███ 7
+      ███████████████   █████████   █████████   ███   ███   █████████ 8
+      ███   ███ d :0:   +5+ .  .  .  .  . ███   ███   ███   =1=   ███ 9
+      ███   █████████   ███ .  .  T1 .  . █████████   ███████████████ 10
+      ███                   .  .  .  .  . ███         )3(   :0: d ███ 11
       ███████████████████████████████████████████████████████████████
       Width 4, facing north. Garlands: 3 worn, 4 to come, 0 loose, 0/3 on shy dogs.
 
@@ -119,7 +120,8 @@ test "the greeting and help explain the game in these words" with scenarios {
       Also look, help and quit. Join commands with commas: ee, wriggle, nose
       """
     greeting = run_command("4").stdout
-    expect greeting.contains("\n\n{legend}\n\n█")
+    columns = "    1  2  3  4  5  6  7  8  9 10 11 12 13 14 15 16 17 18 19"
+    expect greeting.contains("\n\n{legend}\n\n{columns}\n█")
     expect run_command("4", input: "help\n").stdout
       == "{greeting}{rules}\n\n{legend}\n\n{commands}\n\n"
   })

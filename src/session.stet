@@ -135,7 +135,7 @@ fn Session.undo(edit self, count: Int, edit reply: Reply) {
 fn Session.view(self) -> Text {
   streets = @game.place.streets
   scene = @game.now.scene
-  (drawing.map_lines(streets, scene) + drawing.status_lines(streets, scene)).join("\n")
+  (drawing.numbered_map_lines(streets, scene) + drawing.status_lines(streets, scene)).join("\n")
 }
 
 fn wrap(prose: Str) -> Text {

@@ -9,6 +9,7 @@ fn session_after(line: Str) -> Session {
 test "a move prints the map, the status and the log" {
   var session = session_after("e")
   expect session.respond("e") == """
+        1  2  3  4  5  6  7
        =1= @4 K  .       :0: d\u{20}
     zZz+3+ .  .  . ████████████
     Width 4, facing east. Garlands: 3 worn, 0 to come, 0 loose, 0/1 on shy dogs.
@@ -75,7 +76,7 @@ test "the map and the dog's width are shown at the start, and after whatever may
   )
   var session = session_after("ee")
   reply = session.respond(line).lines()
-  expect reply[0].starts_with(row) and reply[2].starts_with(status)
+  expect reply[1].starts_with(row) and reply[3].starts_with(status)
 }
 
 test "help gives the rules, the legend and the commands" {

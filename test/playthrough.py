@@ -10,6 +10,7 @@ import time
 
 UNKNOWN = "You do not know that trick"
 STATUS = re.compile(r"Width (\d), .* (\d) worn, (\d) to come, (\d) loose, (\d)/3 on shy dogs")
+MAP_ROW = re.compile(r"█.*█")
 OPENING = re.compile(r"=1=|\)\d\(|\+\d\+")
 
 
@@ -31,7 +32,7 @@ def play(seed, opening="look"):
     pipe = subprocess.PIPE
     with subprocess.Popen(command, stdin=pipe, stdout=pipe, encoding="utf-8") as game:
         # Besides the gate at home and the bedroom door, each of these seeds has five obstacles.
-        first_map = [row for row in say(game, "").splitlines() if row.startswith("█")][:13]
+        first_map = MAP_ROW.findall(say(game, ""))[:13]
         assert len(OPENING.findall("".join(first_map))) == 2 + 5, (seed, first_map)
         say(game, opening)
         for _ in range(9):
