@@ -1,5 +1,6 @@
 // Reads what the player types.
-import ./grid { Direction }
+import ./grid { Direction, Spot }
+import ./trips { Goal }
 
 // A wriggle with no direction goes backward, and a nose with none goes forward.
 pub type Command =
@@ -8,6 +9,7 @@ pub type Command =
   | nose(Direction?)
   | wait
   | sleep
+  | trip(Goal)
   | undo(count: Int)
   | restart
   | hint
@@ -17,6 +19,7 @@ pub type Command =
 
 pub const summary = """
   n e s w      Walk. Run steps together, as in nnee.
+  go 7 3       Take a trip to column 7, row 3, unhonored. Or go bed.
   wriggle [w]  Back out of one garland, straight back or the way you say (b).
   nose [e]     Push a garland along. Walking into it does the same.
   wait         Let them come to you (z).
@@ -42,6 +45,8 @@ fn parse_phrase(phrase: Str) -> List<Command>? {
     ["nose", way] => :nose(try parse_direction(way))
     ["wait" | "z"] => :wait
     ["sleep"] | ["lie", "down"] => :sleep
+    ["go", "bed"] => :trip(:bed)
+    ["go", column, row] => :trip(:square(try parse_spot(column, row)))
     ["undo" | "u"] => :undo(1)
     ["undo" | "u", digits] => :undo(try parse_count(digits))
     ["restart"] => :restart
@@ -58,6 +63,17 @@ fn parse_phrase(phrase: Str) -> List<Command>? {
 fn parse_count(digits: Str) -> Int? {
   count = try digits.to_int()
   if count >= 1 { count } else { none }
+}
+
+fn parse_spot(column: Str, row: Str) -> Spot? {
+  Spot { x: try parse_coordinate(column), y: try parse_coordinate(row) }
+}
+
+// A number that's too long for an Int is still a number, and names somewhere off the map.
+fn parse_coordinate(word: Str) -> Int? {
+  digits = word.strip_prefix("-") else word.trim_prefix("+")
+  if digits.is_empty() or not digits.bytes.all(byte => byte.is_digit()) { return none }
+  word.to_int() else Int.max_value()
 }
 
 fn parse_direction(word: Str) -> Direction? {

@@ -13,6 +13,13 @@ test "an undo of one move can be spelled out, as a hint does" {
   expect parse("undo 1") == [Command.undo(1)]
 }
 
+test "go names the bed or a square, however far off the map" {
+  expect parse("GO bed, go 7 3") == [Command.trip(:bed), :trip(:square(Spot { x: 7, y: 3 }))]
+  expect parse("go 99999999999999999999 -3")
+    == [Command.trip(:square(Spot { x: Int.max_value(), y: -3 }))]
+  expect parse(each("go", "go 7", "go north", "go 7 3 1", "go 7 x", "go - 3", "go 7,3")) is none
+}
+
 test "an empty line looks around" { expect parse("") == [Command.look] }
 
 test "one mistake spoils the whole line" {

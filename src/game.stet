@@ -1,7 +1,9 @@
 // A game in progress, with all that's needed to take it back.
 import ./neighborhood { Neighborhood }
+import ./planner
 import ./scene { Move, Scene, keep_their_yards }
 import ./soundness { is_sound, neighbors_stand_in_courtyards }
+import ./trips { Goal, Trip }
 
 // The scene after some number of turns.
 pub data Position { scene: Scene, turns: Size }
@@ -36,6 +38,16 @@ pub fn Game.play(edit self, move: Move) {
   scene = @now.scene.after(@place.streets, move)
   @past.push(@now)
   @now = Position { scene, turns: @now.turns + 1 }
+}
+
+// Plays a whole trip, and returns its moves. Fails with an Obstacle, and then no turn passes.
+pub fn Game.travel(edit self, goal: Goal) -> List<Move> {
+  way = planner.plan(Trip { streets: @place.streets, start: @now.scene, goal })
+  for move in way {
+    @play(move) catch _ { panic("every move of a trip is allowed") }
+  }
+
+  way
 }
 
 pub fn Game.restart(edit self) {

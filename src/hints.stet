@@ -100,7 +100,7 @@ pub fn Hint.message(self) -> Text {
   }
 }
 
-fn spell(moves: [Move]) -> Text {
+pub fn spell(moves: [Move]) -> Text {
   var line = ""
   for i, move in moves {
     if i > 0 and not (move is :walk(_) and moves[i - 1] is :walk(_)) { line += ", " }

@@ -2,6 +2,7 @@
 import ./neighbors { Person }
 import ./scene { Move, Refusal, Scene }
 import ./streets { Streets, Tile }
+import ./trips { Obstacle }
 
 pub const opening = "It is Kukur Tihar, when all Kathmandu honors its dogs, by which it presumably "
   + "means you. You had plans to sleep. But behind the gaps in these walls live shy dogs whom "
@@ -111,5 +112,14 @@ pub fn excuse(refusal: Refusal) -> Text {
     :not_a_bed => "Here? A dog of your standing requires the bed (zZz)."
     :shy_dogs_waiting => "You cannot settle while a shy dog has no garland. It all falls to you."
     :asleep => "You are asleep, and not receiving. You can undo, restart or quit."
+  }
+}
+
+pub fn trip_excuse(obstacle: Obstacle) -> Text {
+  match obstacle {
+    :asleep => excuse(:asleep)
+    :nowhere_to_stand => "No dog could stand there, not even you."
+    :neighbors => "A neighbor would honor you or be in your way. Such is fame."
+    :no_way(width) => "There is no clear way at width {width}. You blame the city."
   }
 }

@@ -4,11 +4,12 @@ import ./commands { Command }
 import ./drawing
 import ./game { Game }
 import ./grid { Direction }
-import ./hints { Guide }
+import ./hints { Guide, spell }
 import ./narrator
 import ./neighborhood { Neighborhood }
 import ./report
-import ./scene { Move }
+import ./scene { Move, Scene }
+import ./trips { Goal }
 
 const line_width = 78.0
 
@@ -88,6 +89,7 @@ fn Session.obey(edit self, command: Command, edit reply: Reply) {
     :nose(direction) => @nose(direction else facing, edit reply)
     :wait => @play(:wait, edit reply)
     :sleep => @play(:sleep, edit reply)
+    :trip(goal) => @travel(goal, edit reply)
     :undo(count) => @undo(count, edit reply)
     :restart => {
       @game.restart()
@@ -107,8 +109,25 @@ fn Session.obey(edit self, command: Command, edit reply: Reply) {
 fn Session.play(edit self, move: Move, edit reply: Reply) {
   before = @game.now.scene
   @game.play(move) catch refusal { return reply.stop(narrator.excuse(refusal)) }
-  story = narrator.narrate(@game.place.streets, before, move, @game.now.scene)
-  for news in story { reply.tell(news) }
+  @narrate(before, move, @game.now.scene, edit reply)
+}
+
+fn Session.travel(edit self, goal: Goal, edit reply: Reply) {
+  way = @game.travel(goal) catch obstacle { return reply.stop(narrator.trip_excuse(obstacle)) }
+  if way.is_empty() {
+    return reply.tell("You are already there, and it is the better for it.")
+  }
+
+  // Like a hint's moves, these aren't wrapped, so that they can be pasted.
+  reply.log.push("You set out in state:\n{spell(way)}")
+  positions = @game.past.last_items(way.size) + [@game.now]
+  for i, move in way {
+    @narrate(positions[i].scene, move, positions[i + 1].scene, edit reply)
+  }
+}
+
+fn Session.narrate(self, before: Scene, move: Move, after: Scene, edit reply: Reply) {
+  for news in narrator.narrate(@game.place.streets, before, move, after) { reply.tell(news) }
   reply.shows_map = true
 }
 

@@ -96,3 +96,25 @@ test "a refused wriggle gives the width that the dog still has" {
   expect session.respond("look").contains("Width 4,")
   expect session.respond("wriggle w").lower_ascii().contains("you are 4")
 }
+
+test "a trip logs its moves, and then whatever typing them would" {
+  var typist = session_after("ee"), traveler = session_after("ee")
+  typed = typist.respond("sww")
+  expect traveler.respond("go bed") == typed.replace("\n\n", "\n\nYou set out in state:\nsww\n")
+  expect traveler.game.now == typist.game.now and traveler.game.past == typist.game.past
+}
+
+test "each trip on a line logs its moves, even if they're the same" {
+  var session = session_after("look")
+  expect session.respond("go 1 0, w, go 1 0").count("You set out in state:\ne\n") == 2
+}
+
+test "a go to the dog's own square takes no time, and the line goes on" {
+  var session = session_after("look")
+  expect session.respond("go 0 0") == "You are already there, and it is the better for it.\n"
+  expect session_after("go 0 0, e") == session_after("e")
+}
+
+test "a refused trip changes nothing, and cancels the rest of the line" {
+  expect session_after("{each("go 9 9", "go 1 1", "go 2 0")}, e") == session_after("look")
+}
