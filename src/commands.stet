@@ -1,5 +1,6 @@
 // Reads what the player types.
 import ./grid { Direction, Spot }
+import ./neighbors { Person }
 import ./trips { Goal }
 
 // A wriggle with no direction goes backward, and a nose with none goes forward.
@@ -20,6 +21,7 @@ pub type Command =
 pub const summary = """
   n e s w      Walk. Run steps together, as in nnee.
   go 7 3       Take a trip to column 7, row 3, unhonored. Or go bed.
+  visit t      Take a trip to be honored by T, and by nobody else.
   wriggle [w]  Back out of one garland, straight back or the way you say (b).
   nose [e]     Push a garland along. Walking into it does the same.
   wait         Let them come to you (z).
@@ -47,6 +49,7 @@ fn parse_phrase(phrase: Str) -> List<Command>? {
     ["sleep"] | ["lie", "down"] => :sleep
     ["go", "bed"] => :trip(:bed)
     ["go", column, row] => :trip(:square(try parse_spot(column, row)))
+    ["visit", name] => :trip(:visit(try parse_person(name)))
     ["undo" | "u"] => :undo(1)
     ["undo" | "u", digits] => :undo(try parse_count(digits))
     ["restart"] => :restart
@@ -74,6 +77,10 @@ fn parse_coordinate(word: Str) -> Int? {
   digits = word.strip_prefix("-") else word.trim_prefix("+")
   if digits.is_empty() or not digits.bytes.all(byte => byte.is_digit()) { return none }
   word.to_int() else Int.max_value()
+}
+
+fn parse_person(word: Str) -> Person? {
+  Person.all.first_where(person => word == person.name or word == person.initial.lower_ascii())
 }
 
 fn parse_direction(word: Str) -> Direction? {

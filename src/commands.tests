@@ -20,6 +20,12 @@ test "go names the bed or a square, however far off the map" {
   expect parse(each("go", "go 7", "go north", "go 7 3 1", "go 7 x", "go - 3", "go 7,3")) is none
 }
 
+test "visit takes the name or the initial of one of the seven neighbors" {
+  person = each(Person.all)
+  expect parse("visit {each(person.name, person.initial)}") == [Command.trip(:visit(person))]
+  expect parse(each("visit", "visit bob", "visit ta", "visit aunt tara")) is none
+}
+
 test "an empty line looks around" { expect parse("") == [Command.look] }
 
 test "one mistake spoils the whole line" {

@@ -112,6 +112,7 @@ test "the greeting and help explain the game in these words" with scenarios {
     commands = """
       n e s w      Walk. Run steps together, as in nnee.
       go 7 3       Take a trip to column 7, row 3, unhonored. Or go bed.
+      visit t      Take a trip to be honored by T, and by nobody else.
       wriggle [w]  Back out of one garland, straight back or the way you say (b).
       nose [e]     Push a garland along. Walking into it does the same.
       wait         Let them come to you (z).

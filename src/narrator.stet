@@ -119,6 +119,7 @@ pub fn trip_excuse(obstacle: Obstacle) -> Text {
   match obstacle {
     :asleep => excuse(:asleep)
     :nowhere_to_stand => "No dog could stand there, not even you."
+    :nobody_to_visit => "Nobody of that name has a garland for you. An oversight."
     :neighbors => "A neighbor would honor you or be in your way. Such is fame."
     :no_way(width) => "There is no clear way at width {width}. You blame the city."
   }

@@ -13,7 +13,7 @@ pub fn plan(trip: Trip) -> List<Move> {
 
 fn without_bystanders(trip: Trip) -> Trip {
   var quiet = trip
-  quiet.start.neighbors.clear()
+  quiet.start.neighbors.retain(neighbor => trip.goal.is_to_visit(neighbor))
   quiet
 }
 

@@ -1,4 +1,5 @@
 import ./hints { spell }
+import ./neighbors { Person }
 import ./sketches { Sketch, at, sketch }
 import ./trips { Goal }
 
@@ -44,4 +45,34 @@ test "no trip goes to a wall, a gap, a den or off the map, though sleep is the f
   expect way(lane, goal) fails :nowhere_to_stand
   lane.scene.is_asleep = true
   expect way(lane, each(goal, :square(at(0)))) fails :asleep
+}
+
+test "a visit ends as the neighbor honors the dog, allowing for their pace" {
+  (person, moves) = each((Person.tara, "eee"), (Person.ram, "eeee"), (Person.hajurama, "eeeeee"))
+  lane = sketch("@,,,,,,,,,,,,,").and_neighbor(person, basket: 2, left: 1, right: 13)
+  expect way(lane, :visit(person)) == moves
+}
+
+test "a visit waits, but only if no step is as quick" {
+  var lane = sketch(",,,,,").and_neighbor(:tara, basket: 1, left: 0, right: 4)
+  expect way(lane, :visit(:tara)) == "e"
+  lane.scene.ground = [at(1)]
+  expect way(lane, :visit(:tara)) == "wait"
+}
+
+test "a visit gets no honor from anyone else" {
+  var place = sketch("@,.,\n#,#,\n#,#,")
+    .and_neighbor(:ram, basket: 1, left: 1, right: 1)
+    .and_neighbor(:tara, basket: 1, left: 3, right: 3)
+  expect way(place, :visit(:tara)) fails :neighbors
+  place.scene.neighbors[0].basket = 0
+  expect way(place, :visit(:tara)) == "eee"
+}
+
+test "a visit needs someone who is there, has a garland and can be reached" {
+  lane = sketch("@+,,,,,,")
+    .and_neighbor(:ram, basket: 1, left: 2, right: 4)
+    .and_neighbor(:tara, basket: 0, left: 5, right: 7)
+  expect way(lane, :visit(each(Person.tara, :bina))) fails :nobody_to_visit
+  expect way(lane, :visit(:ram)) fails :no_way(1)
 }
