@@ -22,6 +22,7 @@ pub const summary = """
   n e s w      Walk. Run steps together, as in nnee.
   go 7 3       Take a trip to column 7, row 3, unhonored. Or go bed.
   visit t      Take a trip to be honored by T, and by nobody else.
+  deliver      Take a garland to the nearest shy dog, or say which: deliver 4 9
   wriggle [w]  Back out of one garland, straight back or the way you say (b).
   nose [e]     Push a garland along. Walking into it does the same.
   wait         Let them come to you (z).
@@ -50,6 +51,8 @@ fn parse_phrase(phrase: Str) -> List<Command>? {
     ["go", "bed"] => :trip(:bed)
     ["go", column, row] => :trip(:square(try parse_spot(column, row)))
     ["visit", name] => :trip(:visit(try parse_person(name)))
+    ["deliver"] => :trip(:delivery(none))
+    ["deliver", column, row] => :trip(:delivery(try parse_spot(column, row)))
     ["undo" | "u"] => :undo(1)
     ["undo" | "u", digits] => :undo(try parse_count(digits))
     ["restart"] => :restart

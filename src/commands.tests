@@ -26,6 +26,12 @@ test "visit takes the name or the initial of one of the seven neighbors" {
   expect parse(each("visit", "visit bob", "visit ta", "visit aunt tara")) is none
 }
 
+test "deliver names a square, or none" {
+  expect parse("deliver, deliver 4 9")
+    == [Command.trip(:delivery(none)), :trip(:delivery(Spot { x: 4, y: 9 }))]
+  expect parse(each("deliver 4", "deliver bed", "deliver 4 x", "deliver 4 9 1")) is none
+}
+
 test "an empty line looks around" { expect parse("") == [Command.look] }
 
 test "one mistake spoils the whole line" {

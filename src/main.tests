@@ -113,6 +113,7 @@ test "the greeting and help explain the game in these words" with scenarios {
       n e s w      Walk. Run steps together, as in nnee.
       go 7 3       Take a trip to column 7, row 3, unhonored. Or go bed.
       visit t      Take a trip to be honored by T, and by nobody else.
+      deliver      Take a garland to the nearest shy dog, or say which: deliver 4 9
       wriggle [w]  Back out of one garland, straight back or the way you say (b).
       nose [e]     Push a garland along. Walking into it does the same.
       wait         Let them come to you (z).
@@ -122,6 +123,11 @@ test "the greeting and help explain the game in these words" with scenarios {
       Also look, help and quit. Join commands with commas: ee, wriggle, nose
       """
     greeting = run_command("4").stdout
+    prompt = """
+      Type n, e, s or w to walk (or several, as in nnee), or help.
+      Or name a trip: go 7 3 (column, then row), visit and an initial, or deliver.
+      """
+    expect greeting.ends_with("\n\n{prompt}\n\n")
     columns = "    1  2  3  4  5  6  7  8  9 10 11 12 13 14 15 16 17 18 19"
     expect greeting.contains("\n\n{legend}\n\n{columns}\n█")
     expect run_command("4", input: "help\n").stdout

@@ -120,6 +120,8 @@ pub fn trip_excuse(obstacle: Obstacle) -> Text {
     :asleep => excuse(:asleep)
     :nowhere_to_stand => "No dog could stand there, not even you."
     :nobody_to_visit => "Nobody of that name has a garland for you. An oversight."
+    :no_shy_dog => "No such shy dog is waiting for you."
+    :no_garland => excuse(:nothing_to_shed)
     :neighbors => "A neighbor would honor you or be in your way. Such is fame."
     :no_way(width) => "There is no clear way at width {width}. You blame the city."
   }

@@ -17,8 +17,9 @@ fn without_bystanders(trip: Trip) -> Trip {
   quiet
 }
 
-const moves_by_preference: List<Move> =
-  Direction.all.map(direction => Move.walk(direction)) + [Move.wait]
+const moves_by_preference: List<Move> = Direction.all.map(direction => Move.walk(direction))
+  + [Move.wait]
+  + Direction.all.map(direction => Move.wriggle(direction))
 
 // Tries the shortest ways first, and those of one length in order of preference. The scenes that
 // it has seen are also its queue.

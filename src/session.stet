@@ -53,7 +53,8 @@ pub fn Session.greeting(self, seed: Int) -> Text {
     wrap(narrator.opening),
     drawing.legend,
     @view(),
-    "Type n, e, s or w to walk (or several, as in nnee), or help.",
+    "Type n, e, s or w to walk (or several, as in nnee), or help.\n"
+      + "Or name a trip: go 7 3 (column, then row), visit and an initial, or deliver.",
   ])
 }
 

@@ -1,14 +1,27 @@
 // The rules of a trip: which moves it may have, and when it has arrived.
 import ./grid { Spot }
 import ./neighbors { Neighbor, Person }
-import ./scene { Move, Scene }
+import ./scene { Move, Scene, ShyDog }
 import ./streets { Streets }
 
-pub type Goal = square(Spot) | bed | visit(Person)
+// A delivery names a gap or its den. If it names none, any shy dog will do.
+pub type Goal = square(Spot) | bed | visit(Person) | delivery(Spot?)
 
 pub fn Goal.is_to_visit(self, neighbor: Neighbor) -> Bool { self == :visit(neighbor.person) }
 
-pub type Obstacle = asleep | nowhere_to_stand | nobody_to_visit | neighbors | no_way(width: Int)
+fn Goal.may_deliver_to(self, shy: ShyDog) -> Bool {
+  :delivery(named) = self else return false
+  not shy.has_garland and (named is none or named == shy.gap or named == shy.den)
+}
+
+pub type Obstacle =
+  | asleep
+  | nowhere_to_stand
+  | nobody_to_visit
+  | no_shy_dog
+  | no_garland
+  | neighbors
+  | no_way(width: Int)
 
 pub data Trip { streets: Streets, start: Scene, goal: Goal }
 
@@ -19,6 +32,12 @@ pub fn Trip.plain_obstacle(self) -> Obstacle? {
     :square(spot) => if @streets.at(spot) is :wall | :gap | :den { return :nowhere_to_stand }
     :bed => {}
     :visit(_) => if not @has_honor_to_come(@start) { return :nobody_to_visit }
+    :delivery(_) => {
+      takers = @start.shy_dogs.filter(shy => @goal.may_deliver_to(shy))
+      if takers.is_empty() { return :no_shy_dog }
+      lies_ready = takers.any(shy => @start.ground.any(garland => garland.distance(shy.gap) == 1))
+      if @start.worn == 0 and not lies_ready { return :no_garland }
+    }
   }
 
   none
@@ -29,11 +48,16 @@ pub fn Trip.has_arrived(self, scene: Scene) -> Bool {
     :square(spot) => scene.dog == spot
     :bed => @streets.at(scene.dog) is :bed
     :visit(_) => not @has_honor_to_come(scene)
+    :delivery(_) => @has_delivered(scene)
   }
 }
 
 fn Trip.has_honor_to_come(self, scene: Scene) -> Bool {
   scene.neighbors.any(neighbor => @goal.is_to_visit(neighbor) and neighbor.basket > 0)
+}
+
+fn Trip.has_delivered(self, scene: Scene) -> Bool {
+  any i, shy in @start.shy_dogs { @goal.may_deliver_to(shy) and scene.shy_dogs[i].has_garland }
 }
 
 // Returns the scene after this move, if the move can be part of the trip.
@@ -43,9 +67,17 @@ pub fn Trip.step(self, scene: Scene, move: Move) -> Scene? {
 }
 
 fn Trip.keeps_to_the_way(self, scene: Scene, move: Move, next: Scene) -> Bool {
+  // A dog that has just wriggled is facing the garland, and has to nose it in at once.
+  if scene.worn < @start.worn { return move == :walk(scene.facing) and @has_delivered(next) }
+
   match move {
-    :walk(_) | :wait => next.ground == scene.ground
-    :wriggle(_) | :sleep => false
+    :walk(_) | :wait => next.ground == scene.ground or @has_delivered(next)
+    :wriggle(backward) => {
+      ahead = scene.dog.toward(backward.opposite())
+      not scene.ground.has(scene.dog)
+        and scene.shy_dogs.any(shy => shy.gap == ahead and @goal.may_deliver_to(shy))
+    }
+    :sleep => false
   }
 }
 
