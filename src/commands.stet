@@ -12,6 +12,7 @@ pub type Command =
   | sleep
   | trip(Goal)
   | undo(count: Int)
+  | undo_trip
   | restart
   | hint
   | look
@@ -28,6 +29,7 @@ pub const summary = """
   wait         Let them come to you (z).
   sleep        Lie down, once you're on the bed.
   undo [5]     Take back one move, or several (u). restart takes back all.
+  undo trip    Take back your latest trip, and everything since.
   hint         Think of what to do next, or how far to undo. It can miss a way.
   Also look, help and quit. Join commands with commas: ee, wriggle, nose
   """
@@ -54,6 +56,7 @@ fn parse_phrase(phrase: Str) -> List<Command>? {
     ["deliver"] => :trip(:delivery(none))
     ["deliver", column, row] => :trip(:delivery(try parse_spot(column, row)))
     ["undo" | "u"] => :undo(1)
+    ["undo" | "u", "trip"] => :undo_trip
     ["undo" | "u", digits] => :undo(try parse_count(digits))
     ["restart"] => :restart
     ["hint"] => :hint

@@ -12,6 +12,7 @@ pub type Game {
   pub readonly place: Neighborhood,
   pub readonly now: Position,
   pub readonly past: List<Position>,
+  trip_starts: List<Size> = [],  // Where in the past each trip began, if it still has a move there.
 }
   // However the player moves, undoes and restarts, the day's garlands are all still there.
   claim @now.scene.all_garlands() == @place.start.all_garlands()
@@ -43,10 +44,12 @@ pub fn Game.play(edit self, move: Move) {
 // Plays a whole trip, and returns its moves. Fails with an Obstacle, and then no turn passes.
 pub fn Game.travel(edit self, goal: Goal) -> List<Move> {
   way = planner.plan(Trip { streets: @place.streets, start: @now.scene, goal })
+  start = @past.size
   for move in way {
     @play(move) catch _ { panic("every move of a trip is allowed") }
   }
 
+  if not way.is_empty() { @trip_starts.push(start) }
   way
 }
 
@@ -60,7 +63,17 @@ pub fn Game.restart(edit self) {
 // Takes back the latest move or restart. Returns false if there's none.
 pub fn Game.undo(edit self) -> Bool {
   @now = @past.pop() else return false
+  if @trip_starts.last() == @past.size { _ = @trip_starts.pop() }
   true
+}
+
+// Takes back the latest trip and everything since. Returns how many moves and restarts that was, or
+// none if there's no trip.
+pub fn Game.undo_trip(edit self) -> Int? {
+  start = try @trip_starts.last()
+  count = @past.size - start
+  for _ in 0..count { _ = @undo() }
+  count
 }
 
 // This and the next function are only here for their claims.

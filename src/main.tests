@@ -119,6 +119,7 @@ test "the greeting and help explain the game in these words" with scenarios {
       wait         Let them come to you (z).
       sleep        Lie down, once you're on the bed.
       undo [5]     Take back one move, or several (u). restart takes back all.
+      undo trip    Take back your latest trip, and everything since.
       hint         Think of what to do next, or how far to undo. It can miss a way.
       Also look, help and quit. Join commands with commas: ee, wriggle, nose
       """

@@ -38,6 +38,11 @@ fn Reply.tell(edit self, news: Str) {
   if news.starts_with(narrator.honored) or not @log.has(entry) { @log.push(entry) }
 }
 
+fn Reply.tell_undone(edit self, count: Int) {
+  @log.push("You have {count.with_noun("move", "moves")} struck from the record.")
+  @shows_map = true
+}
+
 fn Reply.stop(edit self, reason: Str) {
   @tell(reason)
   @is_cut_short = true
@@ -92,6 +97,7 @@ fn Session.obey(edit self, command: Command, edit reply: Reply) {
     :sleep => @play(:sleep, edit reply)
     :trip(goal) => @travel(goal, edit reply)
     :undo(count) => @undo(count, edit reply)
+    :undo_trip => @undo_trip(edit reply)
     :restart => {
       @game.restart()
       reply.log.push("That was a rehearsal.")
@@ -148,8 +154,12 @@ fn Session.undo(edit self, count: Int, edit reply: Reply) {
     return reply.stop("There is nothing to undo. Your record is spotless.")
   }
 
-  reply.log.push("You have {undone.with_noun("move", "moves")} struck from the record.")
-  reply.shows_map = true
+  reply.tell_undone(undone)
+}
+
+fn Session.undo_trip(edit self, edit reply: Reply) {
+  undone = @game.undo_trip() else return reply.stop("There is no trip on your record.")
+  reply.tell_undone(undone)
 }
 
 fn Session.view(self) -> Text {

@@ -118,3 +118,24 @@ test "a go to the dog's own square takes no time, and the line goes on" {
 test "a refused trip changes nothing, and cancels the rest of the line" {
   expect session_after("{each("go 9 9", "go 1 1", "go 2 0")}, e") == session_after("look")
 }
+
+test "undo trip gives back what the player had, whatever came after the trip" {
+  (later, count) = each(
+    ("look", "3 moves"),
+    ("undo 2", "1 move"),
+    ("undo, wait, restart, e", "5 moves"),
+    ("go bed", "3 moves"),
+    ("go 9 9", "3 moves"),
+    ("go 2 1, undo 2, wait", "4 moves"),
+  )
+  var session = session_after("visit k, go bed, {later}")
+  expect session.respond(each("undo trip", "u trip")).contains("You have {count} struck")
+  expect session == session_after("visit k")
+}
+
+test "undo trip is refused once no trip has a move on the record" {
+  before = session_after(each("ee", "go 0 0", "visit k, undo 2, ee", "visit k, undo trip, ee"))
+  var session = copy before
+  expect session.respond("undo trip, wait") == "There is no trip on your record.\n"
+  expect session == before
+}
