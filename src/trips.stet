@@ -62,6 +62,8 @@ fn Trip.has_delivered(self, scene: Scene) -> Bool {
 
 // Returns the scene after this move, if the move can be part of the trip.
 pub fn Trip.step(self, scene: Scene, move: Move) -> Scene? {
+  claim if move is :sleep { result is none }
+
   next = scene.after(@streets, move) catch _ { return none }
   if @keeps_to_the_way(scene, move, next) and not @is_waylaid(scene, next) { next } else { none }
 }
@@ -86,4 +88,16 @@ fn Trip.is_waylaid(self, scene: Scene, next: Scene) -> Bool {
   any i, neighbor in scene.neighbors {
     next.neighbors[i].basket != neighbor.basket and not @goal.is_to_visit(neighbor)
   }
+}
+
+// Returns the scene after these moves, if each can be part of the trip, and none comes after its
+// end.
+pub spec fn Trip.after(self, moves: [Move]) -> Scene? {
+  move = moves.last() else return @start
+  scene = try @after(moves[..moves.size - 1])
+  if @has_arrived(scene) { none } else { @step(scene, move) }
+}
+
+pub spec fn Trip.is_way(self, moves: [Move]) -> Bool {
+  @after(moves) is some(end) and @has_arrived(end)
 }
