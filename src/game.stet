@@ -22,8 +22,23 @@ pub type Game {
   claim is_in_order(@place, @now.scene)
   claim every earlier in @past { is_in_order(@place, earlier.scene) }
 
+  // Each trip on the record has a move of its own there.
+  claim every i, start in @trip_starts {
+    start < @past.size and every j in 0..i { @trip_starts[j] < start }
+  }
+
 spec fn is_in_order(place: Neighborhood, scene: Scene) -> Bool {
   is_sound(place.streets, scene) and keep_their_yards(place.start.neighbors, scene.neighbors)
+}
+
+// Says whether the latest trip on the record set out from exactly that game.
+spec fn Game.set_out_from(self, before: Game) -> Bool {
+  start = before.past.size
+  @place == before.place
+    and @trip_starts == before.trip_starts + [start]
+    and start < @past.size
+    and @past[..start] == before.past
+    and @past[start] == before.now
 }
 
 pub fn Game.new(place: Neighborhood) -> Game {
@@ -43,9 +58,18 @@ pub fn Game.play(edit self, move: Move) {
 
 // Plays a whole trip, and returns its moves. Fails with an Obstacle, and then no turn passes.
 pub fn Game.travel(edit self, goal: Goal) -> List<Move> {
+  claim if fails { identical(self, old self) }
+  claim if succeeds {
+    if result.is_empty() { self == old self } else { @set_out_from(old self) }
+  }
+
   way = planner.plan(Trip { streets: @place.streets, start: @now.scene, goal })
   start = @past.size
-  for move in way {
+  for i, move in way {
+    invariant @place == old @place and @trip_starts == old @trip_starts
+    invariant @past.size == start + i and @past[..start] == old @past
+    invariant (@past + [@now])[start] == old @now
+
     @play(move) catch _ { panic("every move of a trip is allowed") }
   }
 
@@ -70,13 +94,20 @@ pub fn Game.undo(edit self) -> Bool {
 // Takes back the latest trip and everything since. Returns how many moves and restarts that was, or
 // none if there's no trip.
 pub fn Game.undo_trip(edit self) -> Int? {
-  start = try @trip_starts.last()
+  claim every before: Game {
+    if (old self).set_out_from(before) { self == before }
+  }
+
+  claim if result is some(count) { count == old @past.size - @past.size } else { self == old self }
+
+  start = try @trip_starts.pop()
   count = @past.size - start
-  for _ in 0..count { _ = @undo() }
+  @now = @past[start]
+  @past.truncate(start)
   count
 }
 
-// This and the next function are only here for their claims.
+// This and the next two functions are only here for their claims.
 pub fn any_move_can_be_undone(game: Game, move: Move) -> Bool {
   claim result
 
@@ -91,6 +122,21 @@ pub fn a_restart_can_be_undone(game: Game) -> Bool {
   var later = copy game
   later.restart()
   later.undo() and later == game
+}
+
+// Nothing makes undo_trip lose its place, short of undoing the trip's last remaining move.
+pub fn a_trip_stays_on_the_record(before: Game, game: Game, move: Move) -> (Game, Game, Game) {
+  claim if game.set_out_from(before) {
+    result.0.set_out_from(before)
+      and result.1.set_out_from(before)
+      and (result.2.set_out_from(before) or result.2 == before)
+  }
+
+  var moved = copy game, restarted = copy game, undone = copy game
+  moved.play(move) catch _ {}
+  restarted.restart()
+  _ = undone.undo()
+  (moved, restarted, undone)
 }
 
 // These two spell out what a Game's claims mean for the player, at any point in any game.
