@@ -1,9 +1,10 @@
 // A game in progress, with all that's needed to take it back.
+import ./manners { a_trip_does_as_asked, is_accomplished, is_as_asked }
 import ./neighborhood { Neighborhood }
 import ./planner
 import ./scene { Move, Scene, keep_their_yards }
 import ./soundness { is_sound, neighbors_stand_in_courtyards }
-import ./trips { Goal, Trip }
+import ./trips { Goal, Trip, each_move_is_a_step }
 
 // The scene after some number of turns.
 pub data Position { scene: Scene, turns: Size }
@@ -41,6 +42,16 @@ spec fn Game.set_out_from(self, before: Game) -> Bool {
     and @past[start] == before.now
 }
 
+// Returns the position after this many of the record's moves and restarts.
+spec fn Game.position(self, count: Int) -> Position { @past.get(count) else @now }
+
+// Says whether the record has this move at that place, just as `play` would have put it there.
+spec fn Game.has_played(self, at: Int, move: Move) -> Bool {
+  (before, after) = (@position(at), @position(at + 1))
+  expected = before.scene.after(@place.streets, move) catch _ { return false }
+  after.scene == expected and after.turns == before.turns + 1
+}
+
 pub fn Game.new(place: Neighborhood) -> Game {
   Game { place, now: Position { scene: place.start, turns: 0 }, past: [] }
 }
@@ -63,16 +74,34 @@ pub fn Game.travel(edit self, goal: Goal) -> List<Move> {
     if result.is_empty() { self == old self } else { @set_out_from(old self) }
   }
 
+  // A trip does just what typing its moves would do.
+  claim if succeeds {
+    @past.size == old @past.size + result.size
+      and every i, move in result { @has_played(old @past.size + i, move) }
+  }
+
+  // It arrives, and at no turn has it done anything that the player didn't ask for.
+  spec trip = Trip { streets: old @place.streets, start: old @now.scene, goal }
+  claim if succeeds {
+    is_accomplished(trip, @now.scene)
+      and every i in old @past.size..@past.size { is_as_asked(trip, @past[i].scene) }
+  }
+
   way = planner.plan(Trip { streets: @place.streets, start: @now.scene, goal })
   start = @past.size
   for i, move in way {
     invariant @place == old @place and @trip_starts == old @trip_starts
     invariant @past.size == start + i and @past[..start] == old @past
-    invariant (@past + [@now])[start] == old @now
+    invariant @position(start) == old @now and trip.after(way[..i]) == @now.scene
+    invariant every j in 0..i { @has_played(start + j, way[j]) }
+    invariant every j in start..@past.size { is_as_asked(trip, @past[j].scene) }
 
+    proof each_move_is_a_step(trip, way, i)
+    proof a_trip_does_as_asked(trip, way[..i])
     @play(move) catch _ { panic("every move of a trip is allowed") }
   }
 
+  proof a_trip_does_as_asked(trip, way)
   if not way.is_empty() { @trip_starts.push(start) }
   way
 }

@@ -132,6 +132,11 @@ pub fn Scene.after(self, streets: Streets, move: Move) -> Scene {
 fn Scene.be_approached(edit self, streets: Streets) {
   claim @worn == old @worn or streets.at(@dog) is :courtyard
 
+  // The dog grows just when someone's basket changes.
+  claim @worn >= old @worn and keep_their_yards(old @neighbors, @neighbors)
+  claim (@worn == old @worn)
+    == every i, neighbor in old @neighbors { @neighbors[i].basket == neighbor.basket }
+
   for edit neighbor in @neighbors { @worn += neighbor.take_turn(streets, @dog) }
 }
 

@@ -31,7 +31,9 @@ pub fn Trip.plain_obstacle(self) -> Obstacle? {
   match @goal {
     :square(spot) => if @streets.at(spot) is :wall | :gap | :den { return :nowhere_to_stand }
     :bed => {}
-    :visit(_) => if not @has_honor_to_come(@start) { return :nobody_to_visit }
+    :visit(_) => if not @start.neighbors.any(host => @goal.is_to_visit(host) and host.basket > 0) {
+      return :nobody_to_visit
+    }
     :delivery(_) => {
       takers = @start.shy_dogs.filter(shy => @goal.may_deliver_to(shy))
       if takers.is_empty() { return :no_shy_dog }
@@ -47,13 +49,9 @@ pub fn Trip.has_arrived(self, scene: Scene) -> Bool {
   match @goal {
     :square(spot) => scene.dog == spot
     :bed => @streets.at(scene.dog) is :bed
-    :visit(_) => not @has_honor_to_come(scene)
+    :visit(_) => scene.worn > @start.worn  // Nobody else may honor the dog.
     :delivery(_) => @has_delivered(scene)
   }
-}
-
-fn Trip.has_honor_to_come(self, scene: Scene) -> Bool {
-  scene.neighbors.any(neighbor => @goal.is_to_visit(neighbor) and neighbor.basket > 0)
 }
 
 fn Trip.has_delivered(self, scene: Scene) -> Bool {
@@ -100,4 +98,16 @@ pub spec fn Trip.after(self, moves: [Move]) -> Scene? {
 
 pub spec fn Trip.is_way(self, moves: [Move]) -> Bool {
   @after(moves) is some(end) and @has_arrived(end)
+}
+
+pub proof fn each_move_is_a_step(trip: Trip, moves: [Move], at: Int) {
+  require 0 <= at < moves.size
+
+  claim if trip.after(moves) is not none {
+    trip.after(moves[..at]) is some(scene)
+      and trip.after(moves[..at + 1]) is some(next)
+      and trip.step(scene, moves[at]) == next
+  }
+
+  if at < moves.size - 1 { each_move_is_a_step(trip, moves[..moves.size - 1], at) }
 }
