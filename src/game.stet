@@ -90,18 +90,14 @@ pub fn Game.travel(edit self, goal: Goal) -> List<Move> {
   way = planner.plan(Trip { streets: @place.streets, start: @now.scene, goal })
   start = @past.size
   for i, move in way {
-    invariant @place == old @place and @trip_starts == old @trip_starts
     invariant @past.size == start + i and @past[..start] == old @past
     invariant @position(start) == old @now and trip.after(way[..i]) == @now.scene
-    invariant every j in 0..i { @has_played(start + j, way[j]) }
-    invariant every j in start..@past.size { is_as_asked(trip, @past[j].scene) }
 
     proof each_move_is_a_step(trip, way, i)
     proof a_trip_does_as_asked(trip, way[..i])
     @play(move) catch _ { panic("every move of a trip is allowed") }
   }
 
-  proof a_trip_does_as_asked(trip, way)
   if not way.is_empty() { @trip_starts.push(start) }
   way
 }

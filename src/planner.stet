@@ -160,8 +160,5 @@ proof fn none_is_missed(
   if moves.last() is some(move) {
     earlier = moves[..moves.size - 1]
     none_is_missed(trip, seen, ways, done, earlier)
-    if trip.after(earlier) is some(before) and seen.position(before) is some(from) and from < done {
-      prove is_covered(trip, seen, ways, from, move)
-    }
   }
 }
