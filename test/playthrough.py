@@ -9,6 +9,7 @@ import subprocess
 import time
 
 UNKNOWN = "You do not know that trick"
+SETTING_OUT = "You set out in state:\n"
 STATUS = re.compile(r"Width (\d), .* (\d) worn, (\d) to come, (\d) loose, (\d)/3 on shy dogs")
 MAP_ROW = re.compile(r"█.*█")
 OPENING = re.compile(r"=1=|\)\d\(|\+\d\+")
@@ -21,7 +22,7 @@ def say(game, line):
     reply = ""
     while not (printed := game.stdout.readline()).startswith(UNKNOWN):
         assert printed, "the game ended early"
-        assert len(printed) <= 80, printed
+        assert len(printed) <= 80 or reply.endswith(SETTING_OUT), printed
         reply += printed
     return reply
 
@@ -51,6 +52,31 @@ def play(seed, opening="look"):
         return "".join(first_map) + re.search(r"done in \d+", reply).group()
 
 
+def travel(seed):
+    """Takes random trips in one game, types their moves in another, and then undoes each trip."""
+    command = [os.environ["PROGRAM"], str(seed)]
+    pipes = dict(stdin=subprocess.PIPE, stdout=subprocess.PIPE, encoding="utf-8")
+    rng = random.Random(seed)
+    with subprocess.Popen(command, **pipes) as game, subprocess.Popen(command, **pipes) as typist:
+        assert say(game, "") == say(typist, "")
+        departures = []
+        for _ in range(200):
+            square = f"{rng.randint(1, 19)} {rng.randint(1, 11)}"
+            trip = rng.choice([f"go {square}", "go bed", f"visit {rng.choice('ksmtrbh')}", "deliver"])
+            before = say(game, "look")
+            view, set_out, log = say(game, trip).partition(SETTING_OUT)
+            if set_out:
+                moves, _, story = log.partition("\n")
+                assert (view + story).strip() == say(typist, moves).strip(), (seed, trip)
+                departures.append(before)
+            else:
+                assert say(game, "look") == before, (seed, trip)
+        assert departures, seed
+        for before in reversed(departures):
+            assert say(game, "undo trip").startswith(before), seed
+        assert say(game, "undo trip").strip() == "There is no trip on your record."
+
+
 if __name__ == "__main__":
     signal.alarm(300)
 
@@ -70,3 +96,8 @@ if __name__ == "__main__":
     for trial in range(3):
         moves = random.Random(trial).choices([*"nesw" * 10, "wriggle"], k=3000)
         play(34, opening="\n".join([slip, *moves]))
+
+    for seed in range(20):
+        travel(seed)
+
+    play(4, opening="go 13 5, go 19 1, " * 5_000 + "undo trip, " * 9_000 + "look")
