@@ -43,14 +43,20 @@ You have been honored. Again. Again.
 | Type | To |
 |-|-|
 | `n` `e` `s` `w`, or `nnee` | Walk |
+| `go 7 3`, `go bed` | Take a trip to column 7, row 3, or to the bed |
+| `visit tara`, or `visit t` | Take a trip to be honored by that neighbor |
+| `deliver`, or `deliver 4 9` | Take a garland to the nearest shy dog, or to the one whose gap or den that is |
 | `wriggle`, or `wriggle w` | Back out of one garland, straight back or the way you say |
 | `nose`, or `nose e` | Push a garland along. Walking into it does the same |
 | `wait`, `sleep` | Let a neighbor reach you, or lie down on the bed |
 | `undo`, `undo 5`, `restart` | Take moves back |
+| `undo trip` | Take back your latest trip, and everything since |
 | `hint` | See what to do next, or how far to undo. It can miss a way |
 | `look`, `help`, `quit` | See the map, read the rules, or leave |
 
 Commas join commands. To deliver a garland through a gap just east of you, type `wriggle w, nose`.
+
+A trip finds the fewest moves that get you no other honor and move no other garland, and then plays them. If there are none, it says why and takes no time. The walk above is `visit r`.
 
 ## What's proved
 At every point in a game, however you move, undo and restart, given a start that passed the check below:
@@ -77,6 +83,13 @@ Of a hint:
 - That search tries every walk round to a garland in front of a gap, or to several in turn, and looks for a way on from each delivery. It can miss a more roundabout way, such as one that pushes a garland into place first.
 - Once it has noted a way from a place, it always has one, and never advises an undo to a player who is there.
 
+Of a trip:
+- It arrives, or it changes nothing. Each of its moves goes on the record with the same effect and the same minute as if you'd typed it.
+- At no turn does anyone honor you, apart from a neighbor that you're visiting. `go` and `visit` shed and move no garland.
+- `deliver` gives a garland to just one shy dog, which is waiting and is one that you asked for. That garland lay on the square that you nose it from, if any did, and otherwise is one of yours. No other is shed or moved.
+- Of all the ways made of moves that a trip may have, none is shorter or wins a tie, and you're only told that there's no way if there's none. That a trip may have every harmless step and wait, and the wriggle that a delivery needs, is only tested.
+- `undo trip` gives back exactly the game that you had before the trip, after any moves, restarts and undos that leave one of its moves on the record.
+
 The proofs don't rule out a crash, or a search that never ends.
 
 ## What's checked as the game runs
@@ -91,4 +104,6 @@ Each neighborhood is checked as it's made, and it's proved that none skips these
 - That a hint's moves lead to bed, that it notes each place along them, and that its undo goes back far enough.
 - That a walk round may have any steps and waits that push no garland along, and that a hint comes within seconds, even after 1,500 moves of wandering.
 - That what the legend, the status and a refusal say of an opening is the rule that's applied.
+- Which reason a refused trip gives, and that the refusals that need no search turn down no good trip. These, and a trip's moves, are compared with a slow model in real neighborhoods.
+- That a trip prints what typing its moves would, and the map's column and row numbers.
 - The commands, the log and the closing report. A script plays some forty neighborhoods to the end through the built program, and checks that each keeps its map and the cat's time.
