@@ -1,7 +1,7 @@
 # Notes
 
 ## Open questions
-- A `go` to my own square "only logs" its line. It's taken that this draws no map, and that like most of the log it's said once for a line of commands.
+- Should `reach` mark a gate, an alley, a door or a loose garland that I could go to? An `o` in the middle would hide a width or a garland, against rules 4 and 2. It's taken that they're drawn as usual, with no mark, and that a bed with a garland on it keeps its star, as `*oz`.
 
 ## Rules that must always hold
 1. Every neighborhood that I'm given can be finished from its start. I may get stuck later, which is what undo is for.
@@ -15,6 +15,8 @@
 9. A trip does just what typing its moves would do. It arrives, or it changes nothing.
 10. A trip never gets me an honor, or sheds or moves a garland, that I didn't ask for.
 11. `undo trip` gives back exactly what I had before the trip.
+12. A `go` to a square that has just been marked is never refused.
+13. `reach` changes nothing in my game.
 
 ## Other rules
 - A neighborhood has four neighbors with seven garlands among them. The dog starts behind a gate, and the bed is behind a door for width 3.
@@ -34,10 +36,12 @@
 - If a garland lies in front of the gap, even under the dog, `deliver` walks round and noses it in, and sheds none. Otherwise it walks to that square, wriggles straight away from the gap, and at once noses the garland in.
 - Apart from those endings, a trip has only steps and waits, moves no garland and gets no honor, even on its last turn. It may step over a garland that can go no farther.
 - A trip has the fewest moves possible. In a tie, the first move that differs decides: n, e, s, w, wait, and then wriggle n, e, s, w.
-- A trip logs its moves on one line, as a hint spells them. A `go` to the dog's own square takes no time, isn't a trip on the record, and lets the line go on.
+- A trip logs its moves on one line, as a hint spells them. A `go` to the dog's own square takes no time, draws no map, is logged once for a line, isn't a trip on the record, and lets the line go on.
 - A refused trip takes no time, and cancels the rest of its line. The first reason that applies is logged: asleep; a square where no dog could stand; nobody of that name with a garland; no such shy dog waiting; no garland on, or in front of a gap that it could choose; a way only if the neighbors were gone, apart from one being visited; no clear way at this width.
 - Any whole numbers name a square, however far off the map. A name that's none of the seven neighbors' is an unknown command.
 - `undo trip` goes back to just before the latest trip that still has a move on the record, taking back later moves and restarts too. With no such trip it's refused.
+- `reach` prints what `look` does, with an `o` in the middle of each empty lane or courtyard square that a `go` would take the dog to, and of the bed. The dog and the neighbors are drawn as usual, and nothing is marked while it's asleep. It logs nothing, isn't a move to undo, and takes nothing after it.
+- A line draws one map at most, at its end. If a `reach` anywhere on the line was carried out, that map is marked for the game as it then stands, even if a later command was refused. The next line's map is plain again.
 - Each garland received is one blessing. Minutes slept are 480, less one for each turn, but at least 40. Undone turns don't count.
 - A hint sees a way if the dog can walk round to a garland in front of a waiting shy dog's gap, nose it in, and get a hint from there. On the walk it may wait, be honored and step over garlands, but it sheds none and pushes none along. A more roundabout way may be missed, such as pushing a garland away from its gap and back.
 - A hint remembers every route that it has advised, and gives it again to a dog that's back on it.
