@@ -5,6 +5,7 @@ import ./game { Game }
 import ./grid { Direction }
 import ./neighborhood
 import ./planner
+import ./reach { reachable_squares }
 
 const steps: List<Move> = [:walk(:north), :walk(:east), :walk(:south), :walk(:west), :wait]
 
@@ -158,4 +159,16 @@ test "trips in real neighborhoods match the model" {
 
   // Enough deliveries were made for the test to mean something.
   expect deliveries >= 3
+}
+
+test "the squares in reach in real neighborhoods match the model" {
+  set_time_limit(120s)
+  seed = each(4, 10, 88, 140)
+  var game = Game(neighborhood.generate(seed)), rng = random.new(seed)
+  for _ in 0..15 {
+    wander(edit game, edit rng)
+    (streets, start) = (game.place.streets, game.now.scene)
+    ends = quiet_walks(streets, start).keys().filter(scene => not scene.is_asleep)
+    expect reachable_squares(streets, start) == Set.of(ends.map(scene => scene.dog))
+  }
 }
