@@ -25,6 +25,15 @@ fn symbol(tile: Tile) -> Text {
   }
 }
 
+// An opening has no room for a mark, since its width has to stay on show.
+fn marked_symbol(tile: Tile) -> Text {
+  match tile {
+    :lane | :courtyard => " o "
+    :bed => "zoz"
+    :gate | :alley(_) | :door(_) | :wall | :gap | :den => symbol(tile)
+  }
+}
+
 // Says whether a square ends in this number, and then this mark.
 spec fn reads(square: [u8], number: Int, mark: u8) -> Bool {
   square.size > 0 and square[1..] == signed_decimal(number) + [mark]
@@ -41,7 +50,7 @@ spec fn shows_width(square: [u8], tile: Tile) -> Bool {
   }
 }
 
-fn square(streets: Streets, scene: Scene, spot: Spot) -> Text {
+fn square(streets: Streets, scene: Scene, spot: Spot, marks: Set<Spot> = Set()) -> Text {
   // The dog's width is on show, and nothing but the dog hides an opening's.
   claim if spot == scene.dog { result.bytes[1..] == ['@'] + signed_decimal(1 + scene.worn) }
   claim if spot != scene.dog and is_sound(streets, scene) {
@@ -76,26 +85,27 @@ fn square(streets: Streets, scene: Scene, spot: Spot) -> Text {
     return if resident.has_garland { "(d)" } else { " d " }
   }
 
-  if heap == 0 { return symbol(tile) }
+  bare = if marks.has(spot) { marked_symbol(tile) } else { symbol(tile) }
+  if heap == 0 { return bare }
 
   // A garland mustn't hide the bed, or an opening's width.
-  if tile is not :lane and tile is not :courtyard { return "*{symbol(tile)[1..]}" }
+  if tile is not :lane and tile is not :courtyard { return "*{bare[1..]}" }
   if heap == 1 { " * " } else { " *{heap}" }
 }
 
-fn map_lines(streets: Streets, scene: Scene) -> List<Text> {
+fn map_lines(streets: Streets, scene: Scene, marks: Set<Spot> = Set()) -> List<Text> {
   List.filled_by(streets.rows, y => {
-    List.filled_by(streets.columns, x => square(streets, scene, Spot { x, y })).join("")
+    List.filled_by(streets.columns, x => square(streets, scene, Spot { x, y }, marks)).join("")
   })
 }
 
 // Adds the numbers by which a trip names a square. The outer wall has none.
-pub fn numbered_map_lines(streets: Streets, scene: Scene) -> List<Text> {
+pub fn numbered_map_lines(streets: Streets, scene: Scene, marks: Set<Spot> = Set()) -> List<Text> {
   var heading = "  "
   for x in 1..streets.columns - 1 { heading += "{x}".pad_start(3) }
 
   var lines: List<Text> = [heading]
-  for y, row in map_lines(streets, scene) {
+  for y, row in map_lines(streets, scene, marks) {
     lines.push(if 0 < y < streets.rows - 1 { "{row} {y}" } else { row })
   }
 

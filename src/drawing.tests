@@ -23,6 +23,19 @@ test "garlands on the ground hide no width, and nothing hides them" {
   expect map_lines(lane.streets, lane.scene) == ["*Zz*@1 *2*1=*2(*3+*K :0:(d)"]
 }
 
+test "a mark goes on a lane, a courtyard or the bed, and hides no width and nobody" {
+  lane = sketch("z@..=)+,,,").and_neighbor(:kamala, basket: 2, left: 7, right: 9)
+  marks = Set.of([0, 1, 2, 4, 5, 6, 7, 8].map(x => at(x)))
+  expect map_lines(lane.streets, lane.scene, marks) == ["zoz @1 o    =1=)2(+3+ o  K2 . "]
+}
+
+test "a mark hides no garland" {
+  var lane = sketch("z@..=)+,")
+  lane.scene.ground = [0, 1, 2, 3, 3, 4, 5, 6, 7].map(x => at(x))
+  marks = Set.of(lane.scene.ground)
+  expect map_lines(lane.streets, lane.scene, marks) == ["*oz*@1 *  *2*1=*2(*3+ * "]
+}
+
 test "the status gives the dog's width, and that of the opening that it hides" {
   lane = sketch("@)+", worn: 1)
   expect status_lines(lane.streets, lane.after([:walk(:east)])) == [
