@@ -16,6 +16,7 @@ pub type Command =
   | restart
   | hint
   | look
+  | reach
   | help
   | quit
 
@@ -24,6 +25,7 @@ pub const summary = """
   go 7 3       Take a trip to column 7, row 3, unhonored. Or go bed.
   visit t      Take a trip to be honored by T, and by nobody else.
   deliver      Take a garland to the nearest shy dog, or say which: deliver 4 9
+  reach        Mark with an o the squares that you could go to right now.
   wriggle [w]  Back out of one garland, straight back or the way you say (b).
   nose [e]     Push a garland along. Walking into it does the same.
   wait         Let them come to you (z).
@@ -44,6 +46,7 @@ pub fn parse(line: Str) -> List<Command>? {
 fn parse_phrase(phrase: Str) -> List<Command>? {
   command: Command = match phrase.words().list() {
     [] | ["look" | "l"] => :look
+    ["reach"] => :reach
     ["wriggle" | "b"] => :wriggle(none)
     ["wriggle" | "b", way] => :wriggle(try parse_direction(way))
     ["nose"] => :nose(none)

@@ -32,6 +32,11 @@ test "deliver names a square, or none" {
   expect parse(each("deliver 4", "deliver bed", "deliver 4 x", "deliver 4 9 1")) is none
 }
 
+test "reach takes nothing after it" {
+  expect parse(each("reach", " REACH ")) == [Command.reach]
+  expect parse(each("reach 3", "reach bed", "reach 7 3", "r")) is none
+}
+
 test "an empty line looks around" { expect parse("") == [Command.look] }
 
 test "one mistake spoils the whole line" {

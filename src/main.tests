@@ -114,6 +114,7 @@ test "the greeting and help explain the game in these words" with scenarios {
       go 7 3       Take a trip to column 7, row 3, unhonored. Or go bed.
       visit t      Take a trip to be honored by T, and by nobody else.
       deliver      Take a garland to the nearest shy dog, or say which: deliver 4 9
+      reach        Mark with an o the squares that you could go to right now.
       wriggle [w]  Back out of one garland, straight back or the way you say (b).
       nose [e]     Push a garland along. Walking into it does the same.
       wait         Let them come to you (z).

@@ -7,6 +7,7 @@ import ./grid { Direction }
 import ./hints { Guide, spell }
 import ./narrator
 import ./neighborhood { Neighborhood }
+import ./reach { reachable_squares }
 import ./report
 import ./scene { Move, Scene }
 import ./trips { Goal }
@@ -28,6 +29,7 @@ pub type Session { game: Game, guide: Guide, pub readonly has_quit: Bool = false
 data Reply {
   log: List<Text> = [],
   shows_map: Bool = false,
+  shows_reach: Bool = false,
   shows_help: Bool = false,
   is_cut_short: Bool = false,
 }
@@ -57,7 +59,7 @@ pub fn Session.greeting(self, seed: Int) -> Text {
     "SUFFICIENTLY BLESSED DOG, neighborhood {seed}",
     wrap(narrator.opening),
     drawing.legend,
-    @view(),
+    @view(shows_reach: false),
     "Type n, e, s or w to walk (or several, as in nnee), or help.\n"
       + "Or name a trip: go 7 3 (column, then row), visit and an initial, or deliver.",
   ])
@@ -75,7 +77,7 @@ pub fn Session.respond(edit self, line: Str) -> Text {
 
   var parts = List<Text>()
   if reply.shows_help { parts += [advice, drawing.legend, commands.summary] }
-  if reply.shows_map { parts.push(@view()) }
+  if reply.shows_map { parts.push(@view(reply.shows_reach)) }
   if not reply.log.is_empty() { parts.push(reply.log.join("\n")) }
   if reply.shows_map and @game.now.scene.is_asleep {
     parts.push(report.closing_report(@game))
@@ -105,6 +107,10 @@ fn Session.obey(edit self, command: Command, edit reply: Reply) {
     }
     :hint => reply.log.push(@guide.advise(@game).message())
     :look => reply.shows_map = true
+    :reach => {
+      reply.shows_map = true
+      reply.shows_reach = true
+    }
     :help => reply.shows_help = true
     :quit => {
       @has_quit = true
@@ -162,10 +168,12 @@ fn Session.undo_trip(edit self, edit reply: Reply) {
   reply.tell_undone(undone)
 }
 
-fn Session.view(self) -> Text {
+fn Session.view(self, shows_reach: Bool) -> Text {
   streets = @game.place.streets
   scene = @game.now.scene
-  (drawing.numbered_map_lines(streets, scene) + drawing.status_lines(streets, scene)).join("\n")
+  marks = if shows_reach { reachable_squares(streets, scene) } else { Set() }
+  map = drawing.numbered_map_lines(streets, scene, marks)
+  (map + drawing.status_lines(streets, scene)).join("\n")
 }
 
 fn wrap(prose: Str) -> Text {

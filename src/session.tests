@@ -139,3 +139,44 @@ test "undo trip is refused once no trip has a move on the record" {
   expect session.respond("undo trip, wait") == "There is no trip on your record.\n"
   expect session == before
 }
+
+test "reach prints what look does, with marks, and the next map is plain" {
+  var session = session_after("ee")
+  plain = session.respond("look")
+  expect session.respond(each("reach", "reach, look", "look, reach, reach")) == """
+        1  2  3  4  5  6  7
+     o =1= @4 K  o  o  o :0: d\u{20}
+    zoz+3+ o  o  o ████████████
+    Width 4, facing east. Garlands: 3 worn, 0 to come, 0 loose, 0/1 on shy dogs.
+    To the west: a gate, for width 1.
+
+    """
+  expect session.respond("look") == plain
+}
+
+test "reach changes nothing, and isn't a move to undo" {
+  expect session_after("reach, visit k, reach") == session_after("visit k")
+  expect session_after("ee, reach, undo") == session_after("e")
+}
+
+test "a reach anywhere on a line marks the game as it stands at the line's end" {
+  other =
+    each("s", "wriggle s", "go bed", "deliver", "undo", "undo trip", "restart", "help", "hint")
+  var early = session_after("visit k"), late = session_after("visit k")
+  reply = early.respond("reach, {other}")
+  expect reply == late.respond("{other}, reach")
+  expect reply.contains(late.respond("reach")) and reply.count("Garlands:") == 1
+}
+
+test "a refusal cancels a reach that comes after it, but not one before" {
+  var session = session_after("ee")
+  refused = each("n", "go 9 9", "undo trip", "quit")
+  (marked, excuse) = (session.respond("reach"), session.respond(refused))
+  expect session.respond("{refused}, reach") == excuse
+  expect session.respond("reach, {refused}, s") == "{marked}\n{excuse}"
+}
+
+test "reach marks nothing for a sleeping dog" {
+  var session = session_after("eeseenee, wriggle, nose, wwswwww, sleep")
+  expect session.respond("reach") == session.respond("look")
+}
