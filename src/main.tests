@@ -433,3 +433,106 @@ test "a delivery walks round to a garland that was shed sideways" with scenarios
       """
   })
 }
+
+test "reach takes nothing after it, and a refused trip cancels it" with scenarios {
+  set_time_limit(120s)
+  with_game(() => {
+    helped = run_command("4", input: "help\n").stdout
+    expect run_command("4", input: "help\nreach 3\ngo bed, reach\n").stdout
+      == "{helped}You do not know that trick, and it is beneath you. Try help.\n\n"
+        + "There is no clear way at width 1. You blame the city.\n\n"
+  })
+}
+
+test "reach marks one map, and an undo then takes back the move before it" with scenarios {
+  set_time_limit(120s)
+  with_game(() => {
+    marked = """
+          1  2  3  4  5  6  7  8  9 10 11 12 13 14 15 16 17 18 19
+      ███████████████████████████████████████████████████████████████
+      ███ o  o  o  o  o  o  o ███ o  o  o  o  o  o  o  o  o ███ d ███ 1
+      ███ o ███████████████ o ███ o ███████████████ o █████████:0:███ 2
+      ███ o =1=   ███ d ███ o  o  o  o  o ███ o  o  @2 o  o ███ o ███ 3
+      ███████████████:0:█████████+3+█████████ o  o  S  o  o ███ o ███ 4
+      ███ .  .  .  .  . )3( .  .  .  .  o  o  o  o  o  o  o  o  o ███ 5
+      ███ .  .  B3 .  . ███ .  .  R1 .  . █████████=1=███████████████ 6
+      ███ .  .  .  .  .     .  .  .  .  . ███               ███ d ███ 7
+      ███   ███████████████   ███   █████████████████████)2(███:0:███ 8
+      ███             .  .  .  .  . ███zZz███   ███   )2(         ███ 9
+      ███   █████████ .  .  H2 .  . ███+3+███   ███   █████████   ███ 10
+      ███         ███ .  .  .  .  .                         ███   ███ 11
+      ███████████████████████████████████████████████████████████████
+      Width 2, facing south. Garlands: 1 worn, 6 to come, 0 loose, 0/3 on shy dogs.
+      """
+    visited = run_command("10", input: "visit s\n").stdout
+    later = run_command("10", input: "visit s\nlook\nundo\n").stdout.trim_prefix(visited)
+    expect run_command("10", input: "visit s\nreach\nlook\nundo\n").stdout
+      == "{visited}{marked}\n\n{later}"
+  })
+}
+
+test "reach marks the same map before or after a visit, and before a refusal" with scenarios {
+  set_time_limit(120s)
+  with_game(() => {
+    marked = """
+          1  2  3  4  5  6  7  8  9 10 11 12 13 14 15 16 17 18 19
+      ███████████████████████████████████████████████████████████████
+      ███ o  o  o  o  o  o  o ███               ███         ███   ███ 1
+      ███ @2 T  .  o  o ███ o ███████████████   ███   █████████   ███ 2
+      ███ o  o  o  o  o  o  o  .  .  .  .       ███               ███ 3
+      ███ o ███████████████ .  .  K3 .  . █████████   ███   ███:0:███ 4
+      ███ o =1=   ███       .  .  .  .  .             )2(   ███ d ███ 5
+      ███ o ███████████████+3+███████████████   █████████   █████████ 6
+      ███ o  o  .  .  . ███zZz███ d ███         ███               ███ 7
+      ███ o  .  H2 .  . █████████:0:███=1=███████████████   █████████ 8
+      ███ o  o  .  .  . =1=   ███   +3+       .  .  .  .  .       ███ 9
+      ███ o ███=1=█████████   ███   █████████ .  .  M1 .  . ███   ███ 10
+      ███ o  o  o :0: d ███         ███       .  .  .  .  . ███   ███ 11
+      ███████████████████████████████████████████████████████████████
+      Width 2, facing north. Garlands: 1 worn, 6 to come, 0 loose, 0/3 on shy dogs.
+      """
+    greeting = run_command("0").stdout
+    visited = "{greeting}{marked}\n\n{log_of("0", "visit t")}\n\n"
+    expect run_command("0", input: "visit t, reach\n").stdout == visited
+    expect run_command("0", input: "reach, visit t\nreach, go bed\n").stdout
+      == "{visited}{marked}\n\nThere is no clear way at width 2. You blame the city.\n\n"
+  })
+}
+
+test "the map after a marked one is plain" with scenarios {
+  set_time_limit(120s)
+  with_game(() => {
+    marked = """
+          1  2  3  4  5  6  7  8  9 10 11 12 13 14 15 16 17 18 19
+      ███████████████████████████████████████████████████████████████
+      ███   )2(   ███   ███         ███ .  .  .  .  . ███ o  o  o ███ 1
+      ███   ███   ███   ███   █████████ .  .  S1 .  . █████████ o ███ 2
+      ███   ███       .  .  .  .  .     .  .  .  .  o  o  o =1= o ███ 3
+      ███   █████████ .  .  T2 .  . ███   ███+3+███ o ███ o ███ o ███ 4
+      ███   ███       .  .  .  .  . ███   ███zZz███ o  o  o  o  o ███ 5
+      ███   ███   ███   ███)3(█████████████████████████████████ o ███ 6
+      ███   ███   ███         :0: d ███ o  o  o  o  o  o  o  o  o ███ 7
+      ███   █████████=1=█████████████████████ o  o  H  @2 o █████████ 8
+      ███   )2( .  .  .  .  .       :0: d ███ o  o  o  o  o  o  o ███ 9
+      ███:0:███ .  .  M3 .  . ███   ███████████████ o █████████=1=███ 10
+      ███ d ███ .  .  .  .  .                   ███ o  o  o ███   ███ 11
+      ███████████████████████████████████████████████████████████████
+      Width 2, facing west. Garlands: 1 worn, 6 to come, 0 loose, 0/3 on shy dogs.
+      """
+    greeting = run_command("13").stdout
+    visited = run_command("13", input: "visit h\n").stdout
+    later = run_command("13", input: "visit h\nwait\n").stdout.trim_prefix(visited)
+    expect run_command("13", input: "visit h, reach\nwait\n").stdout
+      == "{greeting}{marked}\n\n{log_of("13", "visit h")}\n\n{later}"
+  })
+}
+
+test "once the dog is asleep, reach prints the plain map and the report" with scenarios {
+  set_time_limit(120s)
+  with_game(() => {
+    day = "visit s, visit r, deliver 19 2, deliver, visit b, deliver, go bed, sleep"
+    shown = run_command("10", input: "{day}\nreach\n").stdout
+    expect shown == run_command("10", input: "{day}\nlook\n").stdout
+    expect shown.count("CLOSING REPORT") == 2
+  })
+}
