@@ -1,7 +1,9 @@
 // A game in progress, with all that's needed to take it back.
+import ./grid { Spot }
 import ./manners { a_trip_does_as_asked, is_accomplished, is_as_asked }
 import ./neighborhood { Neighborhood }
 import ./planner
+import ./reach { reachable_squares }
 import ./scene { Move, Scene, keep_their_yards }
 import ./soundness { is_sound, neighbors_stand_in_courtyards }
 import ./trips { Goal, Trip, each_move_is_a_step }
@@ -87,6 +89,9 @@ pub fn Game.travel(edit self, goal: Goal) -> List<Move> {
       and every i in old @past.size..@past.size { is_as_asked(trip, @past[i].scene) }
   }
 
+  // It's only refused if it can't be made.
+  claim succeeds == trip.is_possible()
+
   way = planner.plan(Trip { streets: @place.streets, start: @now.scene, goal })
   start = @past.size
   for i, move in way {
@@ -132,7 +137,7 @@ pub fn Game.undo_trip(edit self) -> Int? {
   count
 }
 
-// This and the next two functions are only here for their claims.
+// This and the next three functions are only here for their claims.
 pub fn any_move_can_be_undone(game: Game, move: Move) -> Bool {
   claim result
 
@@ -162,6 +167,16 @@ pub fn a_trip_stays_on_the_record(before: Game, game: Game, move: Move) -> (Game
   restarted.restart()
   _ = undone.undo()
   (moved, restarted, undone)
+}
+
+// A `go` to a square in reach is never refused, and a `go` to any other square always is.
+pub fn go_agrees_with_reach(game: Game, spot: Spot) -> Bool {
+  claim result
+
+  is_in_reach = reachable_squares(game.place.streets, game.now.scene).has(spot)
+  var later = copy game
+  _ = later.travel(:square(spot)) catch _ { return not is_in_reach }
+  is_in_reach and later.now.scene.dog == spot
 }
 
 // These two spell out what a Game's claims mean for the player, at any point in any game.

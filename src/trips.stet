@@ -100,6 +100,10 @@ pub spec fn Trip.is_way(self, moves: [Move]) -> Bool {
   @after(moves) is some(end) and @has_arrived(end)
 }
 
+pub spec fn Trip.is_possible(self) -> Bool {
+  @plain_obstacle() is none and any moves: [Move] { @is_way(moves) }
+}
+
 pub proof fn each_move_is_a_step(trip: Trip, moves: [Move], at: Int) {
   require 0 <= at < moves.size
 
