@@ -71,6 +71,14 @@ fn square(streets: Streets, scene: Scene, spot: Spot, marks: Set<Spot> = Set()) 
     }
   }
 
+  // Only a marked square has an o. Each one does, unless its middle has something else to show.
+  spec is_vacant = spot != scene.dog and every neighbor in scene.neighbors { neighbor.spot != spot }
+  spec has_room = streets.at(spot) is :bed
+    or (streets.at(spot) is :lane | :courtyard and not scene.ground.has(spot))
+  claim if is_sound(streets, scene) {
+    result.bytes.has('o') == (marks.has(spot) and is_vacant and has_room)
+  }
+
   tile = streets.at(spot)
   heap = scene.heap_size(spot)
   underfoot = if heap > 0 { "*" } else { " " }

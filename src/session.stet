@@ -90,6 +90,11 @@ pub fn Session.respond(edit self, line: Str) -> Text {
 }
 
 fn Session.obey(edit self, command: Command, edit reply: Reply) {
+  // A reach changes nothing, logs nothing, and lets its line go on.
+  claim if command is :reach {
+    identical(self, old self) and reply == Reply { ..old reply, shows_map: true, shows_reach: true }
+  }
+
   facing = @game.now.scene.facing
   match command {
     :walk(direction) => @play(:walk(direction), edit reply)
