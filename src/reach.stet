@@ -109,7 +109,6 @@ proof fn a_step_gets_farther(trip: Trip, scene: Scene, move: Move, limit: Int, h
     if moves.size <= limit and leads_to(trip, moves, scene) { gets_as_far_as(trip, next, higher) }
   } by {
     longer = moves + [move]
-    prove longer[..longer.size - 1] == moves
     prove leads_to(trip, moves, next) or leads_to(trip, longer, next)
   }
 }

@@ -51,7 +51,10 @@ fn Search.route_round(edit self, start: Scene, known: Map<Scene, List<Move>>) ->
   var done = first, walks: List<List<Move>> = [[]]
   @walked.add(start)
   while done < @walked.size {
+    // The scenes from `done` on are the queue.
     invariant done <= @walked.size and @walked.has(start)
+
+    // Nothing before them has opened a route, so an empty queue means a dead end.
     invariant have_no_route(@streets, @searched) and lead_nowhere(@streets, @walked, done)
 
     scene = copy @walked.key_at(done)
