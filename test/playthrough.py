@@ -13,6 +13,7 @@ SETTING_OUT = "You set out in state:\n"
 STATUS = re.compile(r"Width (\d), .* (\d) worn, (\d) to come, (\d) loose, (\d)/3 on shy dogs")
 MAP_ROW = re.compile(r"█.*█")
 OPENING = re.compile(r"=1=|\)\d\(|\+\d\+")
+MARKED = {"   ": " o ", " . ": " o ", "zZz": "zoz", "*Zz": "*oz"}
 
 
 def say(game, line):
@@ -77,6 +78,33 @@ def travel(seed):
         assert say(game, "undo trip").strip() == "There is no trip on your record."
 
 
+def reach(seed):
+    """Plays at random, and checks each marked map by trying a go to every square of it.
+
+    Returns the plain symbols of the squares that the dog got to."""
+    command = [os.environ["PROGRAM"], str(seed)]
+    pipe = subprocess.PIPE
+    rng = random.Random(seed)
+    reached = set()
+    with subprocess.Popen(command, stdin=pipe, stdout=pipe, encoding="utf-8") as game:
+        for _ in range(8):
+            visits = [f"visit {initial}" for initial in rng.sample("ksmtrbh", 3)]
+            others = rng.choices(["go bed", "deliver", "wriggle", *"nesw"], k=3)
+            say(game, "\n".join(visits + others))
+            plain, marked = say(game, "look"), say(game, "reach")
+            assert say(game, "look") == plain, seed
+            expected = list(plain)
+            for y, row in enumerate(MAP_ROW.finditer(plain)):
+                for x, at in enumerate(range(row.start(), row.end(), 3)):
+                    if SETTING_OUT in say(game, f"go {x} {y}"):
+                        say(game, "undo trip")
+                        symbol = plain[at : at + 3]
+                        expected[at : at + 3] = MARKED.get(symbol, symbol)
+                        reached.add(symbol)
+            assert marked == "".join(expected), (seed, marked)
+    return reached
+
+
 if __name__ == "__main__":
     signal.alarm(300)
 
@@ -101,3 +129,8 @@ if __name__ == "__main__":
         travel(seed)
 
     play(4, opening="go 13 5, go 19 1, " * 5_000 + "undo trip, " * 9_000 + "look")
+
+    reached = set().union(*map(reach, range(12)))
+    assert reached >= {"   ", " . ", "zZz", "=1=", ")2(", "+3+", " * "}, reached
+
+    play(4, opening="go 13 5, reach, go 19 1, reach, " * 5_000 + "reach, " * 100_000)
