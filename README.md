@@ -39,6 +39,7 @@ You have been honored. Again. Again.
 | `:0:` `d` `(d)` | A gap that only a garland fits, and its shy dog, before and after |
 | `*` `*2` `zZz` | A garland on the ground, a heap of two, and the bed |
 | `*1=` `*2(` `*3+` | One or more garlands in a gate, an alley or a door. The number is still its width |
+| `o` `zoz` | After `reach`, a square or the bed that you could go to |
 
 | Type | To |
 |-|-|
@@ -46,6 +47,7 @@ You have been honored. Again. Again.
 | `go 7 3`, `go bed` | Take a trip to column 7, row 3, or to the bed |
 | `visit tara`, or `visit t` | Take a trip to be honored by that neighbor |
 | `deliver`, or `deliver 4 9` | Take a garland to the nearest shy dog, or to the one whose gap or den that is |
+| `reach` | Mark the squares that a `go` would take you to right now |
 | `wriggle`, or `wriggle w` | Back out of one garland, straight back or the way you say |
 | `nose`, or `nose e` | Push a garland along. Walking into it does the same |
 | `wait`, `sleep` | Let a neighbor reach you, or lie down on the bed |
@@ -57,6 +59,8 @@ You have been honored. Again. Again.
 Commas join commands. To deliver a garland through a gap just east of you, type `wriggle w, nose`.
 
 A trip finds the fewest moves that get you no other honor and move no other garland, and then plays them. If there are none, it says why and takes no time. The walk above is `visit r`.
+
+A `reach` anywhere on a line marks the map at that line's end. Openings, garlands and neighbors are drawn as usual, even where you could go, and a bed with a garland on it is marked as `*oz`.
 
 ## What's proved
 At every point in a game, however you move, undo and restart, given a start that passed the check below:
@@ -90,6 +94,11 @@ Of a trip:
 - Of all the ways made of moves that a trip may have, none is shorter or wins a tie, and you're only told that there's no way if there's none. That a trip may have every harmless step and wait, and the wriggle that a delivery needs, is only tested.
 - `undo trip` gives back exactly the game that you had before the trip, after any moves, restarts and undos that leave one of its moves on the record.
 
+Of `reach`:
+- A `go` to any square that it finds gets there, and a `go` to any other square is refused.
+- A square is drawn with an `o` just when it's one of those to mark, nobody is on it, and it's the bed, or a lane or courtyard with no garland. That the map is given the squares found for the game at its line's end is only tested.
+- It changes nothing in your game, logs nothing, and lets its line go on.
+
 The proofs don't rule out a crash, or a search that never ends.
 
 ## What's checked as the game runs
@@ -106,4 +115,5 @@ Each neighborhood is checked as it's made, and it's proved that none skips these
 - That what the legend, the status and a refusal say of an opening is the rule that's applied.
 - Which reason a refused trip gives, and that the refusals that need no search turn down no good trip. These, and a trip's moves, are compared with a slow model in real neighborhoods.
 - That a trip prints what typing its moves would, and the map's column and row numbers.
+- That a printed map's marks agree with `go`, which a script tries on every square in a dozen neighborhoods, and that the next line's map is plain.
 - The commands, the log and the closing report. A script plays some forty neighborhoods to the end through the built program, and checks that each keeps its map and the cat's time.
