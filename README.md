@@ -63,6 +63,8 @@ A trip finds the fewest moves that get you no other honor and move no other garl
 A `reach` anywhere on a line marks the map at that line's end. Openings, garlands and neighbors are drawn as usual, even where you could go, and a bed with a garland on it is marked as `*oz`.
 
 ## What's proved
+These are proofs of the game's rules. Reading your line, carrying out its commands in turn (such as the five undos of `undo 5`) and printing the reply are only tested.
+
 At every point in a game, however you move, undo and restart, given a start that passed the check below:
 - The total number of garlands is the same, and each loose one is on the map, and not in a wall, a gap or a den.
 - You fit where you stand. Each neighbor is inside their own courtyard, and no two people or dogs share a square.
@@ -72,7 +74,7 @@ Of each move:
 - Your width is 1 plus your garlands. Gates admit only a bare dog, alleys and doors go by their numbers, open ground admits any dog, and walls, gaps and dens admit none.
 - You fall asleep just when you ask to, on the bed, and every shy dog has a garland. No move takes a shy dog's garland away.
 - An undo after a move or a restart gives back exactly the game that you had, and a refused move changes nothing.
-- When there's no room for you, the refusal has your true width. Putting it into words is only tested.
+- When there's no room for you, the refusal has your true width.
 
 Of a neighbor's turn:
 - They hand over the whole basket just when they end it beside you, not diagonally, with you in their courtyard.
@@ -83,21 +85,21 @@ Of each square of the map:
 - It has a `*` just when a loose garland is there, and a den shows whether its shy dog has one.
 
 Of a hint:
-- It only advises an undo when its search finds no way to bed, and never sends you back past a place where the search finds one.
-- That search tries every walk round to a garland in front of a gap, or to several in turn, and looks for a way on from each delivery. It can miss a more roundabout way, such as one that pushes a garland into place first.
-- Once it has noted a way from a place, it always has one, and never advises an undo to a player who is there.
+- It only advises an undo when its search finds no way to bed, and never sends you back past a place where a fresh search finds one.
+- Before it gives up, it tries walking round to garlands that lie in front of gaps, and nosing them in. Which walks it tries, and how well it searches, are only tested. It can miss a way, even when no garland is loose.
+- It never advises an undo while you're on a route that it remembers, and no later hint makes it forget a place on one. That it remembers every route that it has advised, even after an undo or a restart, is only tested.
 
 Of a trip:
-- It arrives, or it changes nothing. Each of its moves goes on the record with the same effect and the same minute as if you'd typed it.
+- It arrives, or it changes nothing. Each of its moves has the same effect, and takes the same minute, as if you'd typed it.
 - At no turn does anyone honor you, apart from a neighbor that you're visiting. `go` and `visit` shed and move no garland.
-- `deliver` gives a garland to just one shy dog, which is waiting and is one that you asked for. That garland lay on the square that you nose it from, if any did, and otherwise is one of yours. No other is shed or moved.
-- Of all the ways made of moves that a trip may have, none is shorter or wins a tie, and you're only told that there's no way if there's none. That a trip may have every harmless step and wait, and the wriggle that a delivery needs, is only tested.
-- `undo trip` gives back exactly the game that you had before the trip, after any moves, restarts and undos that leave one of its moves on the record.
+- `deliver` gives one garland to one waiting shy dog that you asked for. It uses a garland that lies in front of the gap, or one of yours if none does. No other is shed or moved.
+- Using the moves that a trip may make, its search finds the shortest way, breaks ties in a fixed order, and only gives up if there's no way. That those moves include every harmless step and wait, and a delivery's wriggle, is only tested. So are the refusals that need no search, such as for a wall or an empty basket.
+- `undo trip` gives back exactly the game that you had before your latest trip, even after more moves, restarts and undos, so long as you haven't already undone all of that trip.
 
 Of `reach`:
-- A `go` to any square that it finds gets there, and a `go` to any other square is refused.
-- A square is drawn with an `o` just when it's one of those to mark, nobody is on it, and it's the bed, or a lane or courtyard with no garland. That the map is given the squares found for the game at its line's end is only tested.
-- It changes nothing in your game, logs nothing, and lets its line go on.
+- It finds exactly the squares that a `go` would take you to. A `go` to any other square is refused.
+- Given those squares, the map puts an `o` on each one that's an empty lane or courtyard, or the bed with nobody on it, and nowhere else. That it's given the right squares at the end of a line is only tested.
+- The command itself changes nothing in your game, logs nothing, and is never refused.
 
 The proofs don't rule out a crash, or a search that never ends.
 
@@ -110,10 +112,9 @@ Each neighborhood is checked as it's made, and it's proved that none skips these
 - That a seed does produce a neighborhood, which passes those checks and has obstacles that block the easy way.
 - That every neighbor gets a turn, which way they step, and who is slow. Where a shed or nosed garland ends up.
 - Putting the squares together into a map, the numbers on heaps and baskets, and the status lines, which give the width of an opening that you're standing in.
-- That a hint's moves lead to bed, that it notes each place along them, and that its undo goes back far enough.
-- That a walk round may have any steps and waits that push no garland along, and that a hint comes within seconds, even after 1,500 moves of wandering.
+- That a hint's moves lead to bed, that its undo goes back far enough, and that it comes within seconds, even after 1,500 moves of wandering.
 - That what the legend, the status and a refusal say of an opening is the rule that's applied.
-- Which reason a refused trip gives, and that the refusals that need no search turn down no good trip. These, and a trip's moves, are compared with a slow model in real neighborhoods.
+- Which reason a refused trip gives. Refusals, and a trip's moves, are compared with a slow model in real neighborhoods.
 - That a trip prints what typing its moves would, and the map's column and row numbers.
 - That a printed map's marks agree with `go`, which a script tries on every square in a dozen neighborhoods, and that the next line's map is plain.
 - The commands, the log and the closing report. A script plays some forty neighborhoods to the end through the built program, and checks that each keeps its map and the cat's time.
