@@ -23,3 +23,29 @@ A scratch copy with all of these slips still proved its 100 claims. None is in t
 - A hint's undo passes over a place from which only a remembered route is known.
 - A hint's walk round to a garland never steps north.
 - `go bed` is always refused, without a search.
+
+## 2027-01-07, at ee5c36a (a second look, mostly at hints, the log and the terminal)
+One small bug found.
+
+### Bug
+1. **A hint doesn't always give a remembered route again.** In neighborhood 31269, type these three lines:
+
+       go 3 7, e, hint
+       restart, go 2 7, e, wait, hint
+       restart, go 3 7, e, hint
+
+   The first hint is `wnnnne`. The third is asked in exactly the same position, so it should be `wnnnne` too: NOTES.md says that a hint "remembers every route that it has advised, and gives it again to a dog that's back on it". The program says `eennwwwnne`, which ends at the same honor, and gets to bed in 74 moves instead of 70.
+
+   The harm is slight. The second hint's route, `eeennwwwnne`, passes through that position too, and both lead to bed. It happened to 2 of 34,769 hints that were asked again, in 1,500 neighborhoods.
+
+### Tried
+- All 100,000 neighborhoods that a random start can give. Each was made in under 0.7 s, and no two are alike. Each has four neighbors with seven garlands, three dens behind gaps, the dog behind a gate and the bed behind a door for width 3. 608 have fewer than five obstacles, which NOTES.md allows, and two of those (73231 and 91012) have only one.
+- Leaving a hint's route partway, 12,000 times in 1,500 neighborhoods. The hints always led on to bed. Of the 1,342 that advised an undo, each went back far enough, and none of the shorter undos that were tried would have done.
+- Every order of `visit` and `deliver`, in 1,500 neighborhoods. No hint advised an undo in any of the 106,514 positions from which those trips and `go bed` could win.
+- The log of 58,000 single moves, against the map and status before and after: honors and their "Again"s, deliveries, nosing, openings, and the widths in refusals. All agreed.
+- Hints after up to about 1,500 moves of trips and pushing, in 2,000 games, some chosen to be slow. See below.
+- A real terminal, with Ctrl-C, Ctrl-D and an arrow key. Also a byte order mark, a NUL, a closed input, a folder as input, a full disk as output, and four million moves on a line, which took under 2 s and 2 GB.
+
+### For the owner to decide
+The three questions of the last review are still open. There's one more.
+1. **Is ten seconds "a few"?** NOTES.md promises a hint within a few seconds, even after 1,500 moves. In neighborhood 701, `visit t, go 19 3, wriggle n, go 11 7, wriggle n` leaves the hints with no way to bed. That game went on to 1,470 moves, mostly by `go` to random squares, while nosing the second garland up and down column 11 and on to column 18, row 1. A hint then took 8 to 10 s, the worst found. With no nosing it took 1.5 s. Of 1,500 random games of this kind, three took over 5 s.
