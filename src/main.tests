@@ -536,3 +536,25 @@ test "once the dog is asleep, reach prints the plain map and the report" with sc
     expect shown.count("CLOSING REPORT") == 2
   })
 }
+
+// Returns what each hint in a game said, which is either its moves or its advice to undo.
+fn hints_of(seed: Str, input: Str) -> List<Text> {
+  lines = log_of(seed, input).lines()
+  var hints = List<Text>()
+  for i, line in lines {
+    if line == "It comes to you, entirely unaided:" { hints.push(lines[i + 1]) }
+    if line.starts_with("You see no way") { hints.push(line) }
+  }
+
+  hints
+}
+
+const no_way = "You see no way to bed, though the city may be hiding one."
+
+test "advice to undo admits that there may be a way, as there is in this game" with scenarios {
+  set_time_limit(120s)
+  with_game(() => {
+    expect hints_of("59", "visit r, visit h, hint\nvisit s, visit t, hint\n")
+      == ["{no_way} Try: undo 1", "sssww, wriggle e, w"]
+  })
+}
