@@ -66,6 +66,14 @@ test "the advice to undo counts back to the mistake, however long ago that was" 
   expect guide.advise(game).message().ends_with("Try: undo {waits + 1}")
 }
 
+test "every advice to undo admits that there may be a way, on one line" (waits: u8) {
+  lane = sketch("z+.@:d", worn: 3)
+  var session = Session(Neighborhood.of(lane.streets, lane.scene) else panic("it can be finished"))
+  _ = session.respond("deliver, wriggle w{", wait".repeat(waits)}")
+  expect session.respond("hint")
+    == "You see no way to bed, though the city may be hiding one. Try: undo {Int(waits) + 1}\n"
+}
+
 // Partway through each of these, a garland lies where the search misses the way on. The player
 // finds it, and only gets stuck later.
 test "a hint doesn't send the player back past a place that it knows the way from" {
