@@ -60,6 +60,12 @@ Commas join commands. To deliver a garland through a gap just east of you, type 
 
 A trip finds the fewest moves that get you no other honor and move no other garland, and then plays them. If there are none, it says why and takes no time. The walk above is `visit r`.
 
+A hint that sees no way to bed says how far to undo, but the game may still be winnable. That can happen after nothing but trips. In neighborhood 59, `visit r, visit h, hint` says:
+
+    You see no way to bed, though the city may be hiding one. Try: undo 1
+
+Yet after `visit s, visit t` from there, the hints lead to bed.
+
 A `reach` anywhere on a line marks the map at that line's end. Openings, garlands and neighbors are drawn as usual, even where you could go, and a bed with a garland on it is marked as `*oz`.
 
 ## What's proved

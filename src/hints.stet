@@ -95,7 +95,7 @@ fn follow(streets: Streets, scene: Scene, move: Move) -> Scene {
 pub fn Hint.message(self) -> Text {
   match self {
     :go(moves) => "It comes to you, entirely unaided:\n{spell(moves)}"
-    :undo(count) => "You see no way to bed from here, and blame the city. Try: undo {count}"
+    :undo(count) => "You see no way to bed, though the city may be hiding one. Try: undo {count}"
     :keep_sleeping => "You are asleep. It cannot be improved upon."
   }
 }
