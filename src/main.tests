@@ -558,3 +558,13 @@ test "advice to undo admits that there may be a way, as there is in this game" w
       == ["{no_way} Try: undo 1", "sssww, wriggle e, w"]
   })
 }
+
+test "where two routes cross, a hint keeps to the one that it remembered first" with scenarios {
+  set_time_limit(120s)
+  with_game(() => {
+    for back in ["restart, go 3 7, e", "e"] {
+      typed = "go 3 7, e, hint\nrestart, go 2 7, e, wait, hint\n{back}, hint\n"
+      expect hints_of("31269", typed) == ["wnnnne", "eeennwwwnne", "wnnnne"]
+    }
+  })
+}
