@@ -26,9 +26,14 @@ spec fn are_dead_ends(game: Game, count: Int) -> Bool {
   }
 }
 
+// Says whether every route that was remembered before still is, move for move.
+pub spec fn Guide.keeps_routes_of(self, before: Guide) -> Bool {
+  every scene, route in before.known { @known.get(scene) == route }
+}
+
 pub fn Guide.advise(edit self, game: Game) -> Hint {
-  // A way that's known is never forgotten, and a player who is on it is never told to undo.
-  claim every scene, _ in old @known { @known.has(scene) }
+  // A way that's known is never forgotten or changed, and a player on it is never told to undo.
+  claim @keeps_routes_of(old self)
   claim if (old @known).has(game.now.scene) { result is not :undo(_) }
 
   // The player is never sent back past a place that the search can finish from, even if they'd have
@@ -42,6 +47,29 @@ pub fn Guide.advise(edit self, game: Game) -> Hint {
   var search = Search(game.place.streets)
   route = @route_from(scene, edit search) else return :undo(@moves_to_undo(game, edit search))
   :go(first_errand(game.place.streets, scene, route))
+}
+
+// This is only here for its claim: once a hint has given moves in a position, it gives them there
+// again, whatever it has remembered since.
+pub fn a_hint_is_given_again(
+  guide: Guide,
+  game: Game,
+  later_guide: Guide,
+  later: Game,
+) -> ProofOnly<Bool> {
+  claim result
+
+  var first = copy guide, second = copy later_guide
+  advice = first.advise(game)
+  again = second.advise(later)
+  proof_only(
+    if advice is :go(_)
+        and later_guide.keeps_routes_of(first)
+        and identical(later.place, game.place)
+        and later.now.scene == game.now.scene {
+      again == advice
+    }
+  )
 }
 
 fn Guide.route_from(edit self, scene: Scene, edit search: Search) -> List<Move>? {
