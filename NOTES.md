@@ -17,6 +17,7 @@
 11. `undo trip` gives back exactly what I had before the trip.
 12. A `go` to a square that has just been marked is never refused.
 13. `reach` changes nothing in my game.
+14. Once a hint has given me moves in a position, every later hint there gives the same moves, whatever came between.
 
 ## Other rules
 - A neighborhood has four neighbors with seven garlands among them. The dog starts behind a gate, and the bed is behind a door for width 3.
@@ -44,7 +45,7 @@
 - A line draws one map at most, at its end. If a `reach` anywhere on the line was carried out, that map is marked for the game as it then stands, even if a later command was refused. The next line's map is plain again.
 - Each garland received is one blessing. Minutes slept are 480, less one for each turn, but at least 40. Undone turns don't count.
 - A hint sees a way if the dog can walk round to a garland in front of a waiting shy dog's gap, nose it in, and get a hint from there. On the walk it may wait, be honored and step over garlands, but it sheds none and pushes none along. A more roundabout way may be missed, such as pushing a garland away from its gap and back.
-- A hint remembers every route that it has advised, and gives it again to a dog that's back on it.
+- A hint remembers every route that it has advised, and gives it again to a dog that's back on it. Where two pass through one position, the one remembered first is kept there, even if the dog came along the other. The cat's route is remembered from the start.
 - A hint comes within a few seconds, even after 1,500 moves of wandering.
 - A hint that sees no way to bed advises the fewest undos after which it sees one, and admits that the city may be hiding a way.
 - The report counts only worn garlands as slept on. A loose one on the bed is left out for the public.

@@ -36,6 +36,12 @@ pub fn Guide.advise(edit self, game: Game) -> Hint {
   claim @keeps_routes_of(old self)
   claim if (old @known).has(game.now.scene) { result is not :undo(_) }
 
+  // Any moves that it gives are the first errand of the route that it remembers from here.
+  claim if result is :go(moves) {
+    @known.get(game.now.scene) is some(route)
+      and moves == first_errand(game.place.streets, game.now.scene, route)
+  }
+
   // The player is never sent back past a place that the search can finish from, even if they'd have
   // to walk round to a garland first.
   claim if result is :undo(count) {
@@ -74,6 +80,8 @@ pub fn a_hint_is_given_again(
 
 fn Guide.route_from(edit self, scene: Scene, edit search: Search) -> List<Move>? {
   claim identical(search.streets, old search.streets)
+  claim @keeps_routes_of(old self)
+  claim result == @known.get(scene)
   claim if result is none { is_dead_end(search.streets, scene) }
 
   route = try search.route_from(scene, @known)
@@ -81,10 +89,21 @@ fn Guide.route_from(edit self, scene: Scene, edit search: Search) -> List<Move>?
   route
 }
 
+// Where this crosses an older route, the older one is kept. The scenes beyond the crossing are
+// still remembered, since a hint's moves may lead there.
 fn Guide.remember(edit self, streets: Streets, start: Scene, route: [Move]) {
+  claim @keeps_routes_of(old self)
+  claim if not route.is_empty() and not (old @known).has(start) { @known.get(start) == route }
+
   var scene = start
   for i, move in route {
-    @known[scene] = copy route[i..]
+    invariant if i == 0 {
+      scene == start and identical(self, old self)
+    } else if not (old @known).has(start) {
+      @known.get(start) == route
+    }
+
+    if not @known.has(scene) { @known[scene] = copy route[i..] }
     scene = follow(streets, scene, move)
   }
 }
@@ -93,6 +112,7 @@ fn Guide.remember(edit self, streets: Streets, start: Scene, route: [Move]) {
 // route from one scene and find one from the next, so none may be skipped.
 fn Guide.moves_to_undo(edit self, game: Game, edit search: Search) -> Int {
   proved require identical(search.streets, game.place.streets)
+  claim @keeps_routes_of(old self)
   claim are_dead_ends(game, result)
 
   for count in 1..game.now.turns {

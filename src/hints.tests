@@ -200,6 +200,38 @@ test "a hint counts every walk round to a garland, here and wherever an undo wou
   expect walks_round >= 10
 }
 
+test "where routes cross, the first is kept, and the rest of the second is still remembered" {
+  lane = sketch("@..z")
+  (east, west) = (Move.walk(:east), Move.walk(:west))
+  place = Neighborhood.of(lane.streets, lane.scene) else panic("it can be finished")
+  var guide = Guide(place)
+  guide.remember(place.streets, place.start, [east, east, west, :wait, east, east, :sleep])
+  expect guide.known.get(lane.after([east])) == [east, east, :sleep]
+  expect guide.known.get(lane.after([east, east, west])) == [:wait, east, east, :sleep]
+}
+
+test "over many restarts, hints never change, and lead to bed however little of each is played" {
+  set_time_limit(120s)
+  var rng = random.new(1)
+  for _ in 0..10 {
+    place = random_lanes(edit rng)
+    var game = Game(place), guide = Guide(place), given = Map<Scene, Hint>()
+    for _ in 0..10 {
+      game.restart()
+      blunder(edit game, edit rng)
+      if guide.advise(game) is :undo(_) { _ = take_hint(edit game, edit guide) }
+      turns_allowed = game.now.turns + 200
+      while not game.now.scene.is_asleep {
+        hint = guide.advise(game)
+        expect given.get_or_insert(game.now.scene, hint) == hint
+        :go(moves) = hint else panic("a hint's own moves led to advice to undo")
+        for move in moves[..1 + rng.below(moves.size)] { game.play(move) }
+        expect game.now.turns < turns_allowed
+      }
+    }
+  }
+}
+
 test "a hint's moves can be typed just as they're spelled" (moves: List<Move>) {
   if moves.is_empty() { return }
   expect commands.parse(spell(moves)) == moves.map(move => match move {

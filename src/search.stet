@@ -16,6 +16,7 @@ pub fn Search.new(streets: Streets) -> Search { Search { streets, searched: Set(
 // Takes up a route that's already known, if it comes to a scene that has one.
 pub fn Search.route_from(edit self, scene: Scene, known: Map<Scene, List<Move>>) -> List<Move>? {
   claim identical(@streets, old @streets)
+  claim if known.has(scene) { result == known.get(scene) } else { result is not some([]) }
   claim if result is none { is_dead_end(@streets, scene) } by {
     prove every walk: [Move] { not opens_a_route(@streets, scene, walk) } by {
       no_walk_helps(@streets, @walked, scene, walk)
