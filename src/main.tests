@@ -568,3 +568,15 @@ test "where two routes cross, a hint keeps to the one that it remembered first" 
     }
   })
 }
+
+test "a hint is the same whichever of two loose garlands was shed first" with scenarios {
+  set_time_limit(120s)
+  with_game(() => {
+    typed = """
+      visit k, go 14 10, wriggle e, go 15 10, wriggle w, go 15 11, hint
+      n, hint
+      restart, visit k, go 15 10, wriggle w, go 14 10, wriggle e, go 15 11, n, hint
+      """
+    expect hints_of("161", typed) == ["nnnnnnnnn", "nnnnnnnn", "nnnnnnnn"]
+  })
+}
