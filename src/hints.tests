@@ -232,6 +232,23 @@ test "over many restarts, hints never change, and lead to bed however little of 
   }
 }
 
+test "a remembered route is given in its position, however that came about" (
+  seed: Int,
+  has_just_stepped: Bool,
+) {
+  lanes = sketch(",,,z@:d\n,,,****", worn: 1).and_neighbor(:ram, basket: 0, left: 0, right: 2)
+  var guide = Guide { known: Map() }, twin = copy lanes.scene, rng = random.new(seed)
+
+  // No fresh search would dawdle like this.
+  errand: List<Move> = [:walk(:west), :wait, :walk(:east), :wriggle(:west), :walk(:east)]
+  guide.remember(lanes.streets, lanes.scene, errand + [:walk(:west), :sleep])
+
+  rng.shuffle(edit twin.ground)
+  twin.neighbors[0].is_resting = has_just_stepped
+  place = Neighborhood.of(lanes.streets, twin) else panic("it can be finished")
+  expect guide.advise(Game(place)) == :go(errand)
+}
+
 test "a hint's moves can be typed just as they're spelled" (moves: List<Move>) {
   if moves.is_empty() { return }
   expect commands.parse(spell(moves)) == moves.map(move => match move {
