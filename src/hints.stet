@@ -10,7 +10,7 @@ pub type Hint = go(List<Move>) | undo(count: Int) | keep_sleeping
 
 // Remembers the way on from each scene of every route that it has advised. A fresh search from
 // partway along a route could miss the rest, and a player who follows the hints should never be
-// sent back.
+// sent back. The scenes are tidied, so that it doesn't matter how the player came to a position.
 pub type Guide { known: Map<Scene, List<Move>> }
 
 pub fn Guide.new(place: Neighborhood) -> Guide {
@@ -34,12 +34,13 @@ pub spec fn Guide.keeps_routes_of(self, before: Guide) -> Bool {
 pub fn Guide.advise(edit self, game: Game) -> Hint {
   // A way that's known is never forgotten or changed, and a player on it is never told to undo.
   claim @keeps_routes_of(old self)
-  claim if (old @known).has(game.now.scene) { result is not :undo(_) }
+  claim if (old @known).has(game.now.scene.tidied()) { result is not :undo(_) }
+  claim (result is :keep_sleeping) == game.now.scene.is_asleep
 
   // Any moves that it gives are the first errand of the route that it remembers from here.
   claim if result is :go(moves) {
-    @known.get(game.now.scene) is some(route)
-      and moves == first_errand(game.place.streets, game.now.scene, route)
+    @known.get(game.now.scene.tidied()) is some(route)
+      and moves == first_errand(game.place.streets, game.now.scene.tidied(), route)
   }
 
   // The player is never sent back past a place that the search can finish from, even if they'd have
@@ -52,7 +53,7 @@ pub fn Guide.advise(edit self, game: Game) -> Hint {
   if scene.is_asleep { return :keep_sleeping }
   var search = Search(game.place.streets)
   route = @route_from(scene, edit search) else return :undo(@moves_to_undo(game, edit search))
-  :go(first_errand(game.place.streets, scene, route))
+  :go(first_errand(game.place.streets, scene.tidied(), route))
 }
 
 // This is only here for its claim: once a hint has given moves in a position, it gives them there
@@ -72,7 +73,7 @@ pub fn a_hint_is_given_again(
     if advice is :go(_)
         and later_guide.keeps_routes_of(first)
         and identical(later.place, game.place)
-        and later.now.scene == game.now.scene {
+        and later.now.scene.tidied() == game.now.scene.tidied() {
       again == advice
     }
   )
@@ -81,7 +82,7 @@ pub fn a_hint_is_given_again(
 fn Guide.route_from(edit self, scene: Scene, edit search: Search) -> List<Move>? {
   claim identical(search.streets, old search.streets)
   claim @keeps_routes_of(old self)
-  claim result == @known.get(scene)
+  claim result == @known.get(scene.tidied())
   claim if result is none { is_dead_end(search.streets, scene) }
 
   route = try search.route_from(scene, @known)
@@ -93,18 +94,19 @@ fn Guide.route_from(edit self, scene: Scene, edit search: Search) -> List<Move>?
 // still remembered, since a hint's moves may lead there.
 fn Guide.remember(edit self, streets: Streets, start: Scene, route: [Move]) {
   claim @keeps_routes_of(old self)
-  claim if not route.is_empty() and not (old @known).has(start) { @known.get(start) == route }
+  spec first = start.tidied()
+  claim if not route.is_empty() and not (old @known).has(first) { @known.get(first) == route }
 
-  var scene = start
+  var scene = start.tidied()
   for i, move in route {
     invariant if i == 0 {
-      scene == start and identical(self, old self)
-    } else if not (old @known).has(start) {
-      @known.get(start) == route
+      scene == first and identical(self, old self)
+    } else if not (old @known).has(first) {
+      @known.get(first) == route
     }
 
     if not @known.has(scene) { @known[scene] = copy route[i..] }
-    scene = follow(streets, scene, move)
+    scene = follow(streets, scene, move).tidied()
   }
 }
 

@@ -34,6 +34,20 @@ pub fn Scene.shy_dogs_waiting(self) -> Int { @shy_dogs.count(shy => not shy.has_
 
 pub fn Scene.heap_size(self, spot: Spot) -> Int { @ground.count(garland => garland == spot) }
 
+// Leaves out what neither shows nor matters: the order in which garlands were shed, and whether a
+// neighbor with nothing left to give is resting. So scenes of one position are equal once tidied.
+pub fn Scene.tidied(self) -> Scene {
+  claim result == Scene { ..self, ground: result.ground, neighbors: result.neighbors }
+
+  var tidy = copy self
+  tidy.ground.sort_by(garland => (garland.y, garland.x))
+  for edit neighbor in tidy.neighbors {
+    if neighbor.basket == 0 { neighbor.is_resting = false }
+  }
+
+  tidy
+}
+
 pub spec fn Scene.all_garlands(self) -> Int {
   @worn
     + @ground.size

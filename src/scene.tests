@@ -1,3 +1,4 @@
+import ./drawing { numbered_map_lines }
 import ./sketches { at, sketch }
 
 const east = Move.walk(:east)
@@ -87,4 +88,22 @@ test "being honored makes the dog wider" {
 test "the dog neither walks nor backs into anyone" {
   yard = sketch("@,,,").and_neighbor(:hajurama, basket: 1, left: 1, right: 3)
   expect yard.after([east, each(east, Move.wriggle(:east))]) fails :in_the_way(:hajurama)
+}
+
+test "tidying a scene changes nothing that shows, and nothing that a move does" (
+  moves: List<Move>,
+) {
+  yard = sketch(",,,,,,,*:d\n,,,,,,,@*.\n,,,,,,,*.*", worn: 3)
+    .and_neighbor(:ram, basket: 1, left: 0, right: 6)
+  var scene = yard.scene
+  for move in List.filled(each(0..4), Move.walk(:west)) + moves {
+    tidy = scene.tidied()
+    expect numbered_map_lines(yard.streets, tidy) == numbered_map_lines(yard.streets, scene)
+    scene = scene.after(yard.streets, move) catch _ {
+      expect tidy.after(yard.streets, move) fails
+      continue
+    }
+
+    expect tidy.after(yard.streets, move).tidied() == scene.tidied()
+  }
 }

@@ -16,7 +16,12 @@ pub fn Search.new(streets: Streets) -> Search { Search { streets, searched: Set(
 // Takes up a route that's already known, if it comes to a scene that has one.
 pub fn Search.route_from(edit self, scene: Scene, known: Map<Scene, List<Move>>) -> List<Move>? {
   claim identical(@streets, old @streets)
-  claim if known.has(scene) { result == known.get(scene) } else { result is not some([]) }
+  claim if known.get(scene.tidied()) is some(route) {
+    result == route
+  } else {
+    result is not some([])
+  }
+
   claim if result is none { is_dead_end(@streets, scene) } by {
     prove every walk: [Move] { not opens_a_route(@streets, scene, walk) } by {
       no_walk_helps(@streets, @walked, scene, walk)
@@ -36,7 +41,7 @@ fn direct_route(
   claim have_no_route(streets, searched)
   claim if result is none { find_route(streets, scene) is none }
 
-  if known.get(scene) is some(route) { return route }
+  if known.get(scene.tidied()) is some(route) { return route }
   if searched.has(scene) { return none }
   route = find_route(streets, scene)
   if route is none { searched.add(scene) }
