@@ -1,9 +1,12 @@
 #!/usr/bin/env python3
 """Times the built program's hints, in long games that have been stuck from early on."""
 import os
+import random
 import resource
 import signal
 import subprocess
+
+from playthrough import MAP_ROW, SETTING_OUT, say
 
 SECONDS_ALLOWED = 5
 NO_WAY = "You see no way to bed, though the city may be hiding one."
@@ -27,6 +30,54 @@ WANDERING = (
     "go 10 9, e, go 6 1, go 18 7, go 7 3, go 11 8, go 9 1, go 15 5, go 9 5"
 )
 
+# Each of these leaves the hints with no way to bed. They were among the slowest to search, of some
+# thousands. The counts are the ones that a plain find_route from every scene gives.
+SLIPS = [
+    (320, "visit t, wriggle n, go 7 11, wriggle e, wriggle e", 1507),
+    (575, "visit k, go 9 9, wriggle s, go 8 5, wriggle e, go 11 8, wriggle s", 1534),
+    (793, "visit k, wriggle n, wriggle w, go 9 3", 1527),
+    (924, "visit h, go 8 5, wriggle w, go 1 6", 1510),
+    (1097, "visit s, go 17 8, wriggle n, go 7 11, wriggle n, go 7 3, wriggle s", 1533),
+    (1464, "visit m, go 12 11, wriggle n, go 9 9, go 15 4", 1525),
+]
+STEPS = {"n": (0, -1), "e": (1, 0), "s": (0, 1), "w": (-1, 0)}
+
+
+def nosings(view):
+    """Lists the ways to push a loose garland along, but not up against a wall."""
+    rows = MAP_ROW.findall(view)
+    squares = {(x, y): row[3 * x : 3 * x + 3] for y, row in enumerate(rows) for x in range(21)}
+    return [
+        f"go {x - dx} {y - dy}, {step}"
+        for (x, y), symbol in squares.items()
+        for step, (dx, dy) in STEPS.items()
+        if "*" in symbol and all(squares[x + k * dx, y + k * dy] != "███" for k in (-1, 1, 2))
+    ]
+
+
+def wander(seed, opening):
+    """Returns a line that goes on for some 1,500 moves, to random squares and nosing garlands."""
+    command = [os.environ["PROGRAM"], str(seed)]
+    pipe = subprocess.PIPE
+    rng = random.Random(seed)
+    with subprocess.Popen(command, stdin=pipe, stdout=pipe, encoding="utf-8") as game:
+        say(game, opening)
+        typed, moves = [opening], 0
+        while moves < 1500:
+            choices = nosings(say(game, "look")) if rng.random() < 0.3 else []
+            line = rng.choice(choices or [f"go {rng.randint(1, 19)} {rng.randint(1, 11)}"])
+            for phrase in line.split(", "):
+                reply = say(game, phrase)
+                if not MAP_ROW.search(reply):
+                    break
+                if phrase in STEPS and say(game, "reach").count(" o ") < 30:
+                    say(game, "undo")  # The garland would have shut the dog in.
+                    break
+                typed.append(phrase)
+                way = reply.partition(SETTING_OUT)[2].partition("\n")[0] or phrase
+                moves += sum(1 if part == "wait" else len(part) for part in way.split(", "))
+    return ", ".join(typed)
+
 
 def check_hint(seed, line, count):
     """Plays a line and asks for a hint. Counts CPU time, since the machine may be busy."""
@@ -43,3 +94,5 @@ if __name__ == "__main__":
     signal.alarm(300)
 
     check_hint(701, WANDERING, 1464)
+    for seed, slip, count in SLIPS:
+        check_hint(seed, wander(seed, slip), count)
