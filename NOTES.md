@@ -47,7 +47,7 @@
 - A hint sees a way if the dog can walk round to a garland in front of a waiting shy dog's gap, nose it in, and get a hint from there. On the walk it may wait, be honored and step over garlands, but it sheds none and pushes none along. A more roundabout way may be missed, such as pushing a garland away from its gap and back.
 - A hint remembers every route that it has advised, and gives it again to a dog that's back on it. Where two pass through one position, the one remembered first is kept there, even if the dog came along the other. The cat's route is remembered from the start.
 - To a hint, a position is where everyone and every garland is, which way the dog faces, and whether a slow neighbor who is after it will step next. The order in which garlands were shed doesn't count.
-- A hint comes within a few seconds, even after 1,500 moves of wandering.
+- A hint comes within five seconds, even after 1,500 moves of wandering and nosing garlands about.
 - A hint that sees no way to bed advises the fewest undos after which it sees one, and admits that the city may be hiding a way.
 - The report counts only worn garlands as slept on. A loose one on the bed is left out for the public.
 - The cat's time in the report comes from a quick search, so it can sometimes be beaten.

@@ -1,5 +1,7 @@
 // Finds a way from a scene to bed. It plays by the real rules, so each route that it finds works.
 // To be quick, it skips some moves and some scenes, so it can miss a route, or a shorter one.
+part atlas, atlas_proof
+
 import ./grid { Direction, Spot }
 import ./scene { Move, Scene }
 import ./streets { Streets }
@@ -50,6 +52,12 @@ fn is_worth_trying(streets: Streets, scene: Scene, move: Move) -> Bool {
   })
 }
 
+// Returns the scene after this move, if the search tries it and the rules allow it.
+fn next_scene(streets: Streets, scene: Scene, move: Move) -> Scene? {
+  if not is_worth_trying(streets, scene, move) { return none }
+  scene.after(streets, move) catch _ { none }
+}
+
 // The last move of a route, and where to find the one before it.
 data Footprint { move: Move, previous: Size? }
 
@@ -69,8 +77,7 @@ pub fn find_route(streets: Streets, start: Scene) -> List<Move>? {
   queue.push_back((start, none))
   while queue.pop_front() is some((scene, previous)) {
     for move in all_moves {
-      if not is_worth_trying(streets, scene, move) { continue }
-      next = scene.after(streets, move) catch _ { continue }
+      next = next_scene(streets, scene, move) else continue
       key = outline(streets, next)
       if seen.has(key) and not next.is_asleep { continue }
       seen.add(key)

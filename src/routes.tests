@@ -1,3 +1,5 @@
+import random
+import ./neighborhood
 import ./neighbors { Person }
 import ./sketches { Sketch, sketch }
 
@@ -33,4 +35,26 @@ test "the check refuses a route that stops short, or that has a refused move" {
   expect not ends_in_sleep(lane.streets, lane.scene, [])
   expect not ends_in_sleep(lane.streets, lane.scene, [:walk(:east)])
   expect not ends_in_sleep(lane.streets, lane.scene, [:walk(:north), :walk(:east), :sleep])
+}
+
+test "an atlas gives find_route's answer from scene after scene, however often it starts afresh" {
+  set_time_limit(120s)
+  most_pages: Size = each(0, 500, 200_000)
+  var found = 0, missed = 0
+  for seed in 0..3 {
+    place = neighborhood.generate(seed)
+    var atlas = Atlas(place.streets), scene = place.start, rng = random.new(seed)
+
+    // The dog follows the cat for a while, and then blunders about.
+    blunders = List.filled_by(60, _ => all_moves[rng.below(all_moves.size)])
+    for i, move in place.route[..place.route.size / 2] + blunders {
+      scene = scene.after(place.streets, move) catch _ { continue }
+      if i % 4 != 0 { continue }
+      route = find_route(place.streets, scene)
+      expect find_route_by_atlas(place.streets, scene, edit atlas, most_pages) == route
+      if route is none { missed += 1 } else { found += 1 }
+    }
+  }
+
+  expect found >= 10 and missed >= 10
 }

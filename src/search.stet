@@ -2,16 +2,24 @@
 // where that finds nothing, this tries every walk round, and calls it again after each delivery.
 // Making find_route itself look harder would change the neighborhood that a seed gives.
 import ./rounds { is_dead_end, is_delivery, opens_a_route, step_round }
-import ./routes { all_moves, find_route }
+import ./routes { Atlas, all_moves, find_route, find_route_by_atlas }
 import ./scene { Move, Scene }
 import ./streets { Streets }
 
 // Keeps what it has tried in vain, since a wandering dog comes back to the same scenes many times.
-pub type Search { pub readonly streets: Streets, searched: Set<Scene>, walked: Set<Scene> }
+pub type Search {
+  pub readonly streets: Streets,
+  atlas: Atlas,
+  searched: Set<Scene>,
+  walked: Set<Scene>,
+}
+  claim identical(@atlas.streets, @streets)
   claim have_no_route(@streets, @searched)
   claim lead_nowhere(@streets, @walked, @walked.size)
 
-pub fn Search.new(streets: Streets) -> Search { Search { streets, searched: Set(), walked: Set() } }
+pub fn Search.new(streets: Streets) -> Search {
+  Search { streets, atlas: Atlas(streets), searched: Set(), walked: Set() }
+}
 
 // Takes up a route that's already known, if it comes to a scene that has one.
 pub fn Search.route_from(edit self, scene: Scene, known: Map<Scene, List<Move>>) -> List<Move>? {
@@ -28,22 +36,35 @@ pub fn Search.route_from(edit self, scene: Scene, known: Map<Scene, List<Move>>)
     }
   }
 
-  direct_route(@streets, scene, edit @searched, known) else @route_round(scene, known)
+  direct_route(@streets, scene, edit @atlas, edit @searched, known) else @route_round(scene, known)
 }
 
 fn direct_route(
   streets: Streets,
   scene: Scene,
+  edit atlas: Atlas,
   edit searched: Set<Scene>,
   known: Map<Scene, List<Move>>,
 ) -> List<Move>? {
-  proved require have_no_route(streets, searched)
-  claim have_no_route(streets, searched)
+  proved require identical(atlas.streets, streets) and have_no_route(streets, searched)
+  claim identical(atlas.streets, streets) and have_no_route(streets, searched)
   claim if result is none { find_route(streets, scene) is none }
+  claim if known.get(scene.tidied()) is some(route) {
+    result == route
+  } else {
+    result is not some([])
+  }
 
   if known.get(scene.tidied()) is some(route) { return route }
   if searched.has(scene) { return none }
-  route = find_route(streets, scene)
+
+  // Most hints need just one search, and an atlas would only slow that down.
+  route = if searched.is_empty() {
+    find_route(streets, scene)
+  } else {
+    find_route_by_atlas(streets, scene, edit atlas)
+  }
+
   if route is none { searched.add(scene) }
   route
 }
@@ -51,6 +72,7 @@ fn direct_route(
 // Tries the shortest walks first. The scenes that this adds to `walked` are also its queue.
 fn Search.route_round(edit self, start: Scene, known: Map<Scene, List<Move>>) -> List<Move>? {
   claim identical(@streets, old @streets)
+  claim result is not some([])
   claim if result is none { @walked.has(start) }
 
   first = @walked.size
@@ -59,6 +81,7 @@ fn Search.route_round(edit self, start: Scene, known: Map<Scene, List<Move>>) ->
   while done < @walked.size {
     // The scenes from `done` on are the queue.
     invariant done <= @walked.size and @walked.has(start)
+    invariant identical(@atlas.streets, @streets)
 
     // Nothing before them has opened a route, so an empty queue means a dead end.
     invariant have_no_route(@streets, @searched) and lead_nowhere(@streets, @walked, done)
@@ -67,12 +90,13 @@ fn Search.route_round(edit self, start: Scene, known: Map<Scene, List<Move>>) ->
     for i, move in all_moves {
       invariant done < @walked.size and @walked.key_at(done) == scene and @walked.has(start)
       invariant have_no_route(@streets, @searched) and lead_nowhere(@streets, @walked, done)
+      invariant identical(@atlas.streets, @streets)
       invariant every j in 0..i { gains_nothing(@streets, @walked, scene, all_moves[j]) }
 
       next = step_round(@streets, scene, move) else continue
       walk = walks[done - first] + [move]
       if is_delivery(scene, next)
-          and direct_route(@streets, next, edit @searched, known) is some(rest) {
+          and direct_route(@streets, next, edit @atlas, edit @searched, known) is some(rest) {
         @walked.clear()  // These weren't all in vain.
         return walk + rest
       }
