@@ -58,6 +58,8 @@ You have been honored. Again. Again.
 
 Commas join commands. To deliver a garland through a gap just east of you, type `wriggle w, nose`.
 
+Any word made only of n, e, s and w is a walk, so `new` steps north, east and west, and doesn't start a game. `undo` takes such steps back. For a new neighborhood, type `quit` and run the game again, with no number or another one. `restart` begins the same neighborhood afresh.
+
 A trip finds the fewest moves that get you no other honor and move no other garland, and then plays them. If there are none, it says why and takes no time. The walk above is `visit r`.
 
 A hint that sees no way to bed says how far to undo, but the game may still be winnable. That can happen after nothing but trips. In neighborhood 59, `visit r, visit h, hint` says:

@@ -580,3 +580,13 @@ test "a hint is the same whichever of two loose garlands was shed first" with sc
     expect hints_of("161", typed) == ["nnnnnnnnn", "nnnnnnnn", "nnnnnnnn"]
   })
 }
+
+test "the word new is a walk like any other, and can be undone" with scenarios {
+  set_time_limit(120s)
+  with_game(() => {
+    replies = ["The wall has not been told who you are.", "You have 1 move struck from the record."]
+    expect log_of("4", "visit r\nnew\nundo\n") == "{log_of("4", "visit r")}\n{replies.join("\n")}"
+    expect run_command("4", input: "visit r\nnew\n").stdout
+      == run_command("4", input: "visit r\nn, e, w\n").stdout
+  })
+}
