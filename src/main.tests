@@ -590,3 +590,23 @@ test "the word new is a walk like any other, and can be undone" with scenarios {
       == run_command("4", input: "visit r\nn, e, w\n").stdout
   })
 }
+
+test "the advice to undo counts each move of the trips since the slip" with scenarios {
+  set_time_limit(120s)
+  with_game(() => {
+    typed = "visit t, go 19 3, wriggle n, go 11 7, wriggle n, hint\ngo 13 4, go 13 7, hint\n"
+    expect hints_of("701", typed) == ["{no_way} Try: undo 1", "{no_way} Try: undo 18"]
+  })
+}
+
+// A fresh search finds no way from where the second hint leaves the dog, but does a move earlier.
+test "advice to undo stops at a position that only a remembered route goes on from" with scenarios {
+  set_time_limit(120s)
+  with_game(() => {
+    typed = "eeeennwnnwnnsseeeess, wriggle w, e, wriggle e, weesnwwnnwwwwnnwnnwwwsswwwwwwsseesse, "
+      + "wriggle w, eewwnnsn, wriggle w, wsssnnnnnnssssss\n"
+      + "hint\nnww, wriggle n, s\nhint\neenneeeee\nw, hint\nundo 1, hint\n"
+    expect hints_of("367", typed)
+      == ["nww, wriggle n, s", "eenneeeee", "{no_way} Try: undo 1", "eesswwnws"]
+  })
+}
