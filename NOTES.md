@@ -18,6 +18,7 @@
 12. A `go` to a square that has just been marked is never refused.
 13. `reach` changes nothing in my game.
 14. Once a hint has given me moves in a position, every later hint there gives the same moves, whatever came between.
+15. A hint never sends me back past a position on a route that it remembers.
 
 ## Other rules
 - A neighborhood has four neighbors with seven garlands among them. The dog starts behind a gate, and the bed is behind a door for width 3.

@@ -93,9 +93,10 @@ Of each square of the map:
 - It has a `*` just when a loose garland is there, and a den shows whether its shy dog has one.
 
 Of a hint:
-- It only advises an undo when its search finds no way to bed, and never sends you back past a place where a fresh search finds one.
-- Before it gives up, it tries walking round to garlands that lie in front of gaps, and nosing them in. Which walks it tries, and how well it searches, are only tested. It can miss a way, even when no garland is loose.
-- It never advises an undo while you're on a route that it remembers, and no later hint makes it forget a place on one. That it remembers every route that it has advised, even after an undo or a restart, is only tested.
+- It only advises an undo when its search finds no way to bed, and never sends you back past a place where a fresh search finds one. Sharing work between those searches doesn't change what they find.
+- Before it gives up, it tries walking round to garlands that lie in front of gaps, nosing them in, and going on by a fresh route or a remembered one. Which walks it tries, and how well it searches, are only tested. It can miss a way, even when no garland is loose.
+- It never advises an undo while you're on a route that it remembers, and never sends you back past a position on one.
+- Once it has given you moves in a position, it gives the same moves there again. Nothing that you type makes it forget a route, or change one. That it also remembers each later position along a route is only tested. So is what counts as the same position, as when two garlands were shed in the other order.
 
 Of a trip:
 - It arrives, or it changes nothing. Each of its moves has the same effect, and takes the same minute, as if you'd typed it.

@@ -1,7 +1,7 @@
 // Advises a player who is lost, or who may be stuck.
 import ./game { Game }
 import ./neighborhood { Neighborhood }
-import ./rounds { is_dead_end }
+import ./rounds { Routes, is_dead_end }
 import ./scene { Move, Scene }
 import ./search { Search }
 import ./streets { Streets }
@@ -11,7 +11,7 @@ pub type Hint = go(List<Move>) | undo(count: Int) | keep_sleeping
 // Remembers the way on from each scene of every route that it has advised. A fresh search from
 // partway along a route could miss the rest, and a player who follows the hints should never be
 // sent back. The scenes are tidied, so that it doesn't matter how the player came to a position.
-pub type Guide { known: Map<Scene, List<Move>> }
+pub type Guide { known: Routes }
 
 pub fn Guide.new(place: Neighborhood) -> Guide {
   var guide = Guide { known: Map() }
@@ -20,9 +20,9 @@ pub fn Guide.new(place: Neighborhood) -> Guide {
 }
 
 // Says whether every undo of fewer moves than this leads to a dead end.
-spec fn are_dead_ends(game: Game, count: Int) -> Bool {
+spec fn are_dead_ends(game: Game, known: Routes, count: Int) -> Bool {
   every i, earlier in game.past {
-    if game.past.size - i < count { is_dead_end(game.place.streets, earlier.scene) }
+    if game.past.size - i < count { is_dead_end(game.place.streets, known, earlier.scene) }
   }
 }
 
@@ -43,10 +43,18 @@ pub fn Guide.advise(edit self, game: Game) -> Hint {
       and moves == first_errand(game.place.streets, game.now.scene.tidied(), route)
   }
 
-  // The player is never sent back past a place that the search can finish from, even if they'd have
-  // to walk round to a garland first.
+  // The player is never sent back past a position on a remembered route.
   claim if result is :undo(count) {
-    is_dead_end(game.place.streets, game.now.scene) and are_dead_ends(game, count)
+    every i, earlier in game.past {
+      if (old @known).has(earlier.scene.tidied()) { count <= game.past.size - i }
+    }
+  }
+
+  // Nor past one that the search can finish from, even if they'd have to walk round to a garland
+  // first, and take up a remembered route from there.
+  claim if result is :undo(count) {
+    is_dead_end(game.place.streets, old @known, game.now.scene)
+      and are_dead_ends(game, old @known, count)
   }
 
   scene = game.now.scene
@@ -80,10 +88,15 @@ pub fn a_hint_is_given_again(
 }
 
 fn Guide.route_from(edit self, scene: Scene, edit search: Search) -> List<Move>? {
+  proved require search.is_up_to_date(@known)
   claim identical(search.streets, old search.streets)
   claim @keeps_routes_of(old self)
   claim result == @known.get(scene.tidied())
-  claim if result is none { is_dead_end(search.streets, scene) }
+  claim if result is none {
+    identical(self, old self)
+      and search.is_up_to_date(@known)
+      and is_dead_end(search.streets, @known, scene)
+  }
 
   route = try search.route_from(scene, @known)
   @remember(search.streets, scene, route)
@@ -113,11 +126,14 @@ fn Guide.remember(edit self, streets: Streets, start: Scene, route: [Move]) {
 // Goes back to the latest scene that has a route, as the start always does. The search can miss a
 // route from one scene and find one from the next, so none may be skipped.
 fn Guide.moves_to_undo(edit self, game: Game, edit search: Search) -> Int {
-  proved require identical(search.streets, game.place.streets)
+  proved require identical(search.streets, game.place.streets) and search.is_up_to_date(@known)
   claim @keeps_routes_of(old self)
-  claim are_dead_ends(game, result)
+  claim are_dead_ends(game, old @known, result)
 
   for count in 1..game.now.turns {
+    invariant identical(self, old self) and search.is_up_to_date(@known)
+    invariant are_dead_ends(game, @known, count)
+
     earlier = game.past[game.past.size - count].scene
     if @route_from(earlier, edit search) is not none { return count }
   }

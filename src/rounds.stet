@@ -19,16 +19,24 @@ fn has_garland_at_gap(scene: Scene) -> Bool {
 
 pub fn is_delivery(before: Scene, after: Scene) -> Bool { after.shy_dogs != before.shy_dogs }
 
-// Says whether these moves are one walk round, or several in a row, after which there's a route.
-pub spec fn opens_a_route(streets: Streets, scene: Scene, walk: [Move]) -> Bool {
-  move = walk.first() else return false
-  next = step_round(streets, scene, move) else return false
-  if walk.size > 1 { return opens_a_route(streets, next, walk[1..]) }
-  is_delivery(scene, next) and find_route(streets, next) is not none
+// The routes that hints remember, by the tidied scenes that they start from.
+pub type Routes = Map<Scene, List<Move>>
+
+// Says whether no route from here is known, and none is found.
+pub spec fn lacks_a_route(streets: Streets, known: Routes, scene: Scene) -> Bool {
+  not known.has(scene.tidied()) and find_route(streets, scene) is none
 }
 
-// Says whether no route is found from here, or after any walk round.
-pub spec fn is_dead_end(streets: Streets, scene: Scene) -> Bool {
-  find_route(streets, scene) is none
-    and every walk: [Move] { not opens_a_route(streets, scene, walk) }
+// Says whether these moves are one walk round, or several in a row, after which there's a route.
+pub spec fn opens_a_route(streets: Streets, known: Routes, scene: Scene, walk: [Move]) -> Bool {
+  move = walk.first() else return false
+  next = step_round(streets, scene, move) else return false
+  if walk.size > 1 { return opens_a_route(streets, known, next, walk[1..]) }
+  is_delivery(scene, next) and not lacks_a_route(streets, known, next)
+}
+
+// Says whether no route is known or found from here, or after any walk round.
+pub spec fn is_dead_end(streets: Streets, known: Routes, scene: Scene) -> Bool {
+  lacks_a_route(streets, known, scene)
+    and every walk: [Move] { not opens_a_route(streets, known, scene, walk) }
 }

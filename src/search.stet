@@ -1,7 +1,7 @@
 // The search behind a hint. find_route forgets a garland once the dog has walked away from it, so
 // where that finds nothing, this tries every walk round, and calls it again after each delivery.
 // Making find_route itself look harder would change the neighborhood that a seed gives.
-import ./rounds { is_dead_end, is_delivery, opens_a_route, step_round }
+import ./rounds { Routes, is_dead_end, is_delivery, lacks_a_route, opens_a_route, step_round }
 import ./routes { Atlas, all_moves, find_route, find_route_by_atlas }
 import ./scene { Move, Scene }
 import ./streets { Streets }
@@ -15,24 +15,29 @@ pub type Search {
 }
   claim identical(@atlas.streets, @streets)
   claim have_no_route(@streets, @searched)
-  claim lead_nowhere(@streets, @walked, @walked.size)
+
+// Says whether the walks that were in vain still would be, with these routes known.
+pub spec fn Search.is_up_to_date(self, known: Routes) -> Bool {
+  lead_nowhere(@streets, known, @walked, @walked.size)
+}
 
 pub fn Search.new(streets: Streets) -> Search {
   Search { streets, atlas: Atlas(streets), searched: Set(), walked: Set() }
 }
 
 // Takes up a route that's already known, if it comes to a scene that has one.
-pub fn Search.route_from(edit self, scene: Scene, known: Map<Scene, List<Move>>) -> List<Move>? {
-  claim identical(@streets, old @streets)
+pub fn Search.route_from(edit self, scene: Scene, known: Routes) -> List<Move>? {
+  proved require @is_up_to_date(known)
+  claim identical(@streets, old @streets) and @is_up_to_date(known)
   claim if known.get(scene.tidied()) is some(route) {
     result == route
   } else {
     result is not some([])
   }
 
-  claim if result is none { is_dead_end(@streets, scene) } by {
-    prove every walk: [Move] { not opens_a_route(@streets, scene, walk) } by {
-      no_walk_helps(@streets, @walked, scene, walk)
+  claim if result is none { is_dead_end(@streets, known, scene) } by {
+    prove every walk: [Move] { not opens_a_route(@streets, known, scene, walk) } by {
+      no_walk_helps(@streets, known, @walked, scene, walk)
     }
   }
 
@@ -44,11 +49,11 @@ fn direct_route(
   scene: Scene,
   edit atlas: Atlas,
   edit searched: Set<Scene>,
-  known: Map<Scene, List<Move>>,
+  known: Routes,
 ) -> List<Move>? {
   proved require identical(atlas.streets, streets) and have_no_route(streets, searched)
   claim identical(atlas.streets, streets) and have_no_route(streets, searched)
-  claim if result is none { find_route(streets, scene) is none }
+  claim if result is none { lacks_a_route(streets, known, scene) }
   claim if known.get(scene.tidied()) is some(route) {
     result == route
   } else {
@@ -70,8 +75,9 @@ fn direct_route(
 }
 
 // Tries the shortest walks first. The scenes that this adds to `walked` are also its queue.
-fn Search.route_round(edit self, start: Scene, known: Map<Scene, List<Move>>) -> List<Move>? {
-  claim identical(@streets, old @streets)
+fn Search.route_round(edit self, start: Scene, known: Routes) -> List<Move>? {
+  proved require @is_up_to_date(known)
+  claim identical(@streets, old @streets) and @is_up_to_date(known)
   claim result is not some([])
   claim if result is none { @walked.has(start) }
 
@@ -84,14 +90,14 @@ fn Search.route_round(edit self, start: Scene, known: Map<Scene, List<Move>>) ->
     invariant identical(@atlas.streets, @streets)
 
     // Nothing before them has opened a route, so an empty queue means a dead end.
-    invariant have_no_route(@streets, @searched) and lead_nowhere(@streets, @walked, done)
+    invariant have_no_route(@streets, @searched) and lead_nowhere(@streets, known, @walked, done)
 
     scene = copy @walked.key_at(done)
     for i, move in all_moves {
       invariant done < @walked.size and @walked.key_at(done) == scene and @walked.has(start)
-      invariant have_no_route(@streets, @searched) and lead_nowhere(@streets, @walked, done)
+      invariant have_no_route(@streets, @searched) and lead_nowhere(@streets, known, @walked, done)
       invariant identical(@atlas.streets, @streets)
-      invariant every j in 0..i { gains_nothing(@streets, @walked, scene, all_moves[j]) }
+      invariant every j in 0..i { gains_nothing(@streets, known, @walked, scene, all_moves[j]) }
 
       next = step_round(@streets, scene, move) else continue
       walk = walks[done - first] + [move]
@@ -116,25 +122,39 @@ spec fn have_no_route(streets: Streets, scenes: Set<Scene>) -> Bool {
 
 // Says whether this move, if it's part of a walk round, stays among these scenes and opens no
 // route.
-spec fn gains_nothing(streets: Streets, scenes: Set<Scene>, scene: Scene, move: Move) -> Bool {
+spec fn gains_nothing(
+  streets: Streets,
+  known: Routes,
+  scenes: Set<Scene>,
+  scene: Scene,
+  move: Move,
+) -> Bool {
   next = step_round(streets, scene, move) else return true
-  scenes.has(next) and if is_delivery(scene, next) { find_route(streets, next) is none }
+  scenes.has(next) and if is_delivery(scene, next) { lacks_a_route(streets, known, next) }
 }
 
 // Says whether no move gains anything from the first `count` of these scenes.
-spec fn lead_nowhere(streets: Streets, scenes: Set<Scene>, count: Int) -> Bool {
+spec fn lead_nowhere(streets: Streets, known: Routes, scenes: Set<Scene>, count: Int) -> Bool {
   count <= scenes.size and every i in 0..count {
-    every move in all_moves { gains_nothing(streets, scenes, scenes.key_at(i), move) }
+    every move in all_moves {
+      gains_nothing(streets, known, scenes, scenes.key_at(i), move)
+    }
   }
 }
 
-proof fn no_walk_helps(streets: Streets, scenes: Set<Scene>, scene: Scene, walk: [Move]) {
-  require lead_nowhere(streets, scenes, scenes.size) and scenes.has(scene)
+proof fn no_walk_helps(
+  streets: Streets,
+  known: Routes,
+  scenes: Set<Scene>,
+  scene: Scene,
+  walk: [Move],
+) {
+  require lead_nowhere(streets, known, scenes, scenes.size) and scenes.has(scene)
 
-  claim not opens_a_route(streets, scene, walk)
+  claim not opens_a_route(streets, known, scene, walk)
 
   if walk.first() is some(move) and step_round(streets, scene, move) is some(next) {
-    prove gains_nothing(streets, scenes, scene, move)
-    no_walk_helps(streets, scenes, next, walk[1..])
+    prove gains_nothing(streets, known, scenes, scene, move)
+    no_walk_helps(streets, known, scenes, next, walk[1..])
   }
 }
