@@ -1,7 +1,7 @@
 # Notes
 
 ## Open questions
-- Should `reach` mark a gate, an alley, a door or a loose garland that I could go to? An `o` in the middle would hide a width or a garland, against rules 4 and 2. It's taken that they're drawn as usual, with no mark, and that a bed with a garland on it keeps its star, as `*oz`.
+None.
 
 ## Rules that must always hold
 1. Every neighborhood that I'm given can be finished from its start. I may get stuck later, which is what undo is for.
@@ -42,7 +42,7 @@
 - A refused trip takes no time, and cancels the rest of its line. The first reason that applies is logged: asleep; a square where no dog could stand; nobody of that name with a garland; no such shy dog waiting; no garland on, or in front of a gap that it could choose; a way only if the neighbors were gone, apart from one being visited; no clear way at this width.
 - Any whole numbers name a square, however far off the map. A name that's none of the seven neighbors' is an unknown command.
 - `undo trip` goes back to just before the latest trip that still has a move on the record, taking back later moves and restarts too. With no such trip it's refused.
-- `reach` prints what `look` does, with an `o` in the middle of each empty lane or courtyard square that a `go` would take the dog to, and of the bed. The dog and the neighbors are drawn as usual, and nothing is marked while it's asleep. It logs nothing, isn't a move to undo, and takes nothing after it.
+- `reach` prints what `look` does, with an `o` in the middle of each empty lane or courtyard square that a `go` would take the dog to, and of the bed. The dog, the neighbors, openings and loose garlands are drawn as usual, a bed with a garland on it is `*oz`, and nothing is marked while it's asleep. It logs nothing, isn't a move to undo, and takes nothing after it.
 - A line draws one map at most, at its end. If a `reach` anywhere on the line was carried out, that map is marked for the game as it then stands, even if a later command was refused. The next line's map is plain again.
 - Each garland received is one blessing. Minutes slept are 480, less one for each turn, but at least 40. Undone turns don't count.
 - A hint sees a way if the dog can walk round to a garland in front of a waiting shy dog's gap, nose it in, and get a hint from there. On the walk it may wait, be honored and step over garlands, but it sheds none and pushes none along. A more roundabout way may be missed, such as pushing a garland away from its gap and back.
