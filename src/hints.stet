@@ -132,6 +132,8 @@ fn Guide.moves_to_undo(edit self, game: Game, edit search: Search) -> Int {
 
   for count in 1..game.now.turns {
     invariant identical(self, old self) and search.is_up_to_date(@known)
+
+    // Every position that has been passed over is a dead end.
     invariant are_dead_ends(game, @known, count)
 
     earlier = game.past[game.past.size - count].scene
