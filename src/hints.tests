@@ -1,13 +1,13 @@
+// Hints in sketched neighborhoods. Those in real ones are in end_to_end/hints.tests.
 import random { Rng }
 import ./commands { Command }
 import ./grid { Direction }
-import ./neighborhood
 import ./routes { find_route }
 import ./session { Session }
 import ./sketches { sketch, small_neighborhood }
 
 // Takes one hint, and returns it.
-fn take_hint(edit game: Game, edit guide: Guide) -> Hint {
+pub fn take_hint(edit game: Game, edit guide: Guide) -> Hint {
   hint = guide.advise(game)
   match hint {
     :go(moves) => for move in moves { game.play(move) }
@@ -16,18 +16,6 @@ fn take_hint(edit game: Game, edit guide: Guide) -> Hint {
   }
 
   hint
-}
-
-// Types what each hint says, and returns false at any advice to undo.
-fn hints_lead_to_sleep(edit session: Session) -> Bool {
-  // There are four neighbors, three shy dogs and one bed to go to.
-  for _ in 0..8 {
-    advice = session.respond("hint")
-    moves = advice.strip_prefix("It comes to you, entirely unaided:\n") else return false
-    if session.respond(moves).contains("CLOSING REPORT") { return true }
-  }
-
-  false
 }
 
 test "hints give the route away one errand at a time" {
@@ -72,54 +60,6 @@ test "every advice to undo admits that there may be a way, on one line" (waits: 
   _ = session.respond("deliver, wriggle w{", wait".repeat(waits)}")
   expect session.respond("hint")
     == "You see no way to bed, though the city may be hiding one. Try: undo {Int(waits) + 1}\n"
-}
-
-// Partway through each of these, a garland lies where the search misses the way on. The player
-// finds it, and only gets stuck later.
-test "a hint doesn't send the player back past a place that it knows the way from" {
-  set_time_limit(120s)
-  (seed, line, count) = each(
-    (1019, "nnnnnneeeeeesssswwsseeeeeeeenn, b e, b s, weswewnsewns, b w", 1),
-    (
-      2133,
-      "sseennnneenn, b e, weennwwwwwwsswwnsnnwew, b e, ssewnwne, b s, "
-        + "nswenwwwswnessessnneewwwwwwnn, wait, wwwnnweewewweeess, b n, sn",
-      3,
-    ),
-  )
-  var session = Session(neighborhood.generate(seed))
-  _ = session.respond(line)
-  expect session.respond("hint").ends_with("Try: undo {count}\n")
-  expect session.respond("undo {count}, hint").contains("It comes to you")
-}
-
-// In each of these, the dog has backed away from a gap in the wrong direction.
-test "a hint sees a garland that lies in front of a gap" {
-  set_time_limit(120s)
-  (seed, line) = each(
-    (140, "wwsswwssssee, wriggle n, see, wriggle w"),
-    (34, "eesseess, wriggle w, e, wriggle w, nneeenn, wriggle s"),
-  )
-  var session = Session(neighborhood.generate(seed))
-  _ = session.respond(line)
-  expect hints_lead_to_sleep(edit session)
-}
-
-// A fresh search misses the way on from where the second hint here leaves the dog.
-test "where a hint's moves have led, a hint still knows the way after giving other advice" {
-  set_time_limit(120s)
-  var session = Session(neighborhood.generate(367))
-  _ = session.respond(
-    "eeeennwnnwnnsseeeess, b w, e, b e, weesnwwnnwwwwnnwnnwwwsswwwwwwsseesse, b w, eewwnnsn, b w, "
-      + "wsssnnnnnnssssss"
-  )
-  for moves in ["nww, wriggle n, s", "eenneeeee"] {
-    expect session.respond("hint").ends_with(":\n{moves}\n")
-    _ = session.respond(moves)
-  }
-
-  _ = session.respond("restart, hint, undo")
-  expect hints_lead_to_sleep(edit session)
 }
 
 // A slow model of when a hint has to see a way: if there's a route from here, or the dog can walk
@@ -257,22 +197,4 @@ test "a hint's moves can be typed just as they're spelled" (moves: List<Move>) {
     :wait => :wait
     :sleep => :sleep
   })
-}
-
-test "after any blundering, the hints lead to bed, and only the first can be an undo" {
-  set_time_limit(120s)
-  for seed in 0..8 {
-    var game = Game(neighborhood.generate(seed)), guide = Guide(game.place), rng = random.new(seed)
-    for _ in 0..seed % 4 { _ = take_hint(edit game, edit guide) }
-    for _ in 0..150 {
-      way = Direction.all[rng.below(4)]
-      game.play(if rng.below(40) == 0 { :wriggle(way) } else { :walk(way) }) catch _ {}
-    }
-
-    _ = take_hint(edit game, edit guide)
-
-    // There are four neighbors, three shy dogs and one bed to go to.
-    for _ in 0..8 { expect take_hint(edit game, edit guide) is not :undo(_) }
-    expect game.now.scene.is_asleep
-  }
 }
