@@ -30,8 +30,7 @@ test "hints give the route away one errand at a time" {
 
 test "a stuck dog is sent back to just before its mistake" {
   // After the delivery, the dog needs both of its other garlands for the front door.
-  lane = sketch("z+.@:d", worn: 3)
-  place = Neighborhood.of(lane.streets, lane.scene) else panic("it can be finished")
+  place = sketch("z+.@:d", worn: 3).neighborhood()
   var game = Game(place), guide = Guide(place)
   _ = take_hint(edit game, edit guide)
   for move in [Move.wriggle(:west), :wait, :wait] { game.play(move) }
@@ -39,8 +38,7 @@ test "a stuck dog is sent back to just before its mistake" {
 }
 
 test "the advice to undo counts back to the mistake, however long ago that was" {
-  lane = sketch("z+.@:d", worn: 3)
-  place = Neighborhood.of(lane.streets, lane.scene) else panic("it can be finished")
+  place = sketch("z+.@:d", worn: 3).neighborhood()
   var game = Game(place), guide = Guide(place)
   if each(false, true) {
     game.play(:wait)
@@ -55,8 +53,7 @@ test "the advice to undo counts back to the mistake, however long ago that was" 
 }
 
 test "every advice to undo admits that there may be a way, on one line" (waits: u8) {
-  lane = sketch("z+.@:d", worn: 3)
-  var session = Session(Neighborhood.of(lane.streets, lane.scene) else panic("it can be finished"))
+  var session = Session(sketch("z+.@:d", worn: 3).neighborhood())
   _ = session.respond("deliver, wriggle w{", wait".repeat(waits)}")
   expect session.respond("hint")
     == "You see no way to bed, though the city may be hiding one. Try: undo {Int(waits) + 1}\n"
@@ -143,7 +140,7 @@ test "a hint counts every walk round to a garland, here and wherever an undo wou
 test "where routes cross, the first is kept, and the rest of the second is still remembered" {
   lane = sketch("@..z")
   (east, west) = (Move.walk(:east), Move.walk(:west))
-  place = Neighborhood.of(lane.streets, lane.scene) else panic("it can be finished")
+  place = lane.neighborhood()
   var guide = Guide(place)
   guide.remember(place.streets, place.start, [east, east, west, :wait, east, east, :sleep])
   expect guide.known.get(lane.after([east])) == [east, east, :sleep]
@@ -177,16 +174,15 @@ test "a remembered route is given in its position, however that came about" (
   has_just_stepped: Bool,
 ) {
   lanes = sketch(",,,z@:d\n,,,****", worn: 1).and_neighbor(:ram, basket: 0, left: 0, right: 2)
-  var guide = Guide { known: Map() }, twin = copy lanes.scene, rng = random.new(seed)
+  var guide = Guide { known: Map() }, twin = copy lanes, rng = random.new(seed)
 
   // No fresh search would dawdle like this.
   errand: List<Move> = [:walk(:west), :wait, :walk(:east), :wriggle(:west), :walk(:east)]
   guide.remember(lanes.streets, lanes.scene, errand + [:walk(:west), :sleep])
 
-  rng.shuffle(edit twin.ground)
-  twin.neighbors[0].is_resting = has_just_stepped
-  place = Neighborhood.of(lanes.streets, twin) else panic("it can be finished")
-  expect guide.advise(Game(place)) == :go(errand)
+  rng.shuffle(edit twin.scene.ground)
+  twin.scene.neighbors[0].is_resting = has_just_stepped
+  expect guide.advise(Game(twin.neighborhood())) == :go(errand)
 }
 
 test "a hint's moves can be typed just as they're spelled" (moves: List<Move>) {

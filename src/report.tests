@@ -1,5 +1,4 @@
 import ./grid { Area }
-import ./neighborhood { Neighborhood }
 import ./neighbors { Neighbor }
 import ./scene { Move }
 import ./sketches { at, sketch, small_neighborhood }
@@ -28,7 +27,7 @@ test "the report counts each garland received, even if it was shed, and none tha
     lanes.scene.neighbors.push(Neighbor { person, yard, spot: yard.center(), basket })
   }
 
-  var game = Game(Neighborhood.of(lanes.streets, lanes.scene) else panic("it can be finished"))
+  var game = Game(lanes.neighborhood())
   for move in [Move.walk(:east), :walk(:south), :wriggle(:west), :walk(:north), :walk(:west)] {
     game.play(move)
   }
@@ -48,7 +47,7 @@ test "the report counts every garland, however they're heaped, and even on the b
   worn = each(0..3)
   var lane = sketch("..@z", worn)
   for x in [0, 1, 3] { lane.scene.ground += List.filled(each(0..4), at(x)) }
-  var game = Game(Neighborhood.of(lane.streets, lane.scene) else panic("it can be finished"))
+  var game = Game(lane.neighborhood())
   for move in [Move.walk(:east), :sleep] { game.play(move) }
   report = closing_report(game)
   expect report.contains("slept on: {worn}\n")

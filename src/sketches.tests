@@ -55,12 +55,15 @@ pub fn Sketch.after(self, moves: [Move]) -> Scene {
   scene
 }
 
+pub fn Sketch.neighborhood(self) -> Neighborhood {
+  Neighborhood.of(@streets, @scene) else panic("it can be finished")
+}
+
 pub fn at(x: Int, y: Int = 0) -> Spot { Spot { x, y } }
 
 // A gate, an aunt with three garlands, a shy dog, and a front door that leads back to the bed.
 pub fn small_neighborhood() -> Neighborhood {
-  place = sketch("@=,,,..:d\nz+,,,####").and_neighbor(:kamala, basket: 3, left: 2, right: 4)
-  Neighborhood.of(place.streets, place.scene) else panic("it can be finished")
+  sketch("@=,,,..:d\nz+,,,####").and_neighbor(:kamala, basket: 3, left: 2, right: 4).neighborhood()
 }
 
 // Says whether a dog that's this wide once it has moved gets into the opening, by the real rules.
