@@ -28,16 +28,8 @@ test "hints give the route away one errand at a time" {
   expect guide.advise(game) == :keep_sleeping
 }
 
-test "a stuck dog is sent back to just before its mistake" {
-  // After the delivery, the dog needs both of its other garlands for the front door.
-  place = sketch("z+.@:d", worn: 3).neighborhood()
-  var game = Game(place), guide = Guide(place)
-  _ = take_hint(edit game, edit guide)
-  for move in [Move.wriggle(:west), :wait, :wait] { game.play(move) }
-  expect guide.advise(game) == :undo(3)
-}
-
 test "the advice to undo counts back to the mistake, however long ago that was" {
+  // After the delivery, the dog needs both of its other garlands for the front door.
   place = sketch("z+.@:d", worn: 3).neighborhood()
   var game = Game(place), guide = Guide(place)
   if each(false, true) {
