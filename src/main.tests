@@ -22,5 +22,5 @@ test "the game greets the player, and ends at quit or at the end of the input" {
 
 test "a seed has to be a number" {
   refused = run_game("marigold")
-  expect refused.exit_code == 2 and refused.stdout == ""
+  expect refused.exit_code == 2 and refused.stdout == "" and refused.stderr.contains("SEED")
 }

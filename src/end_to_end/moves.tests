@@ -52,3 +52,53 @@ test "a gate shows its width with a garland in it, and once that's undone" {
   undone = both.strip_prefix(nosed) else panic("the same moves print the same")
   expect undone.contains("\n███=1=███=1=█") and undone.contains("\n███ *  . ")
 }
+
+test "a heap is nosed along whole, and stood over once it can go no farther" {
+  heaped = "visit r, go 12 1, wriggle w, wriggle w, nose\n"
+  typed = "{heaped}nose east\nnose\nnose s, w\n"
+  expect log_of("4", typed) == """
+    {log_of("4", heaped)}
+    You nose the marigolds along. It is technically a procession.
+    The marigolds will go no farther that way. You stand over them, as intended.
+    There is no garland to the south. You meant to sniff there anyway.
+    """
+  expect output_of("4", typed).lines().filter(line => line.ends_with("█ 1")) == [
+    "███ .  .  .  .  .       ███ .  .  .  .  . ███ d ███         ███ 1",
+    "███ .  .  .  .  .       ███ .  .  @2 *2 . ███ d ███         ███ 1",
+    "███ .  .  .  .  .       ███ .  .  .  @2 *2███ d ███         ███ 1",
+    "███ .  .  .  .  .       ███ .  .  .  . *@2███ d ███         ███ 1",
+  ]
+}
+
+test "short commands and capitals do what the long ones do, and nothing is read after a quit" {
+  typed = "WEST, z, l\n\nu\nu 5\nu, w\nq, w\nlook\n"
+  expect output_of("4", typed) == output_of("4", "w, wait\nlook\nundo\nundo\nundo\nquit\n")
+  expect log_of("4", typed) == """
+    You slide under the gate, incognito.
+    You make yourself available.
+    You have 1 move struck from the record.
+    You have 1 move struck from the record.
+    There is nothing to undo. Your record is spotless.
+    You withdraw from public life. Kathmandu will have to manage.
+    """
+}
+
+test "a gap, a neighbor and a gate each refuse a step" {
+  expect log_of("-1", "go 3 3, e\nvisit t, s\ngo 1 7, s\n") == """
+    You set out in state:
+    wwss
+    You slide under the gate, incognito.
+    The gap is 0 wide: only a garland fits. Wriggle away from it, then nose one
+    through.
+    You set out in state:
+    sse
+    The alley has room to spare. It was expecting more of your retinue.
+    Aunt Tara hurries over with marigolds. Word has got out.
+    Aunt Tara adds a red tika. You offer your good side.
+    You have been honored.
+    Aunt Tara is there. You graciously leave them the spot.
+    You set out in state:
+    wwwss
+    The gate has room for width 1, and you are 2. Such is fame.
+    """
+}
