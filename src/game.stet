@@ -2,7 +2,7 @@
 import ./grid { Spot }
 import ./manners { a_trip_does_as_asked, is_accomplished, is_as_asked }
 import ./neighborhood { Neighborhood }
-import ./planner
+import ./trip_search
 import ./reach { reachable_squares }
 import ./scene { Move, Scene, keep_their_yards }
 import ./soundness { is_sound, neighbors_stand_in_courtyards }
@@ -92,7 +92,7 @@ pub fn Game.travel(edit self, goal: Goal) -> List<Move> {
   // It's only refused if it can't be made.
   claim succeeds == trip.is_possible()
 
-  way = planner.plan(Trip { streets: @place.streets, start: @now.scene, goal })
+  way = trip_search.plan(Trip { streets: @place.streets, start: @now.scene, goal })
   start = @past.size
   for i, move in way {
     invariant @past.size == start + i and @past[..start] == old @past

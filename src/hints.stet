@@ -1,9 +1,9 @@
 // Advises a player who is lost, or who may be stuck.
 import ./game { Game }
 import ./neighborhood { Neighborhood }
-import ./rounds { Routes, is_dead_end }
+import ./hint_walks { Routes, is_dead_end }
 import ./scene { Move, Scene }
-import ./search { Search }
+import ./hint_search { Search }
 import ./streets { Streets }
 
 pub type Hint = go(List<Move>) | undo(count: Int) | keep_sleeping

@@ -2,7 +2,7 @@
 import random { Rng }
 import ./commands { Command }
 import ./grid { Direction }
-import ./routes { find_route }
+import ./neighborhood_search { find_route }
 import ./session { Session }
 import ./sketches { sketch, small_neighborhood }
 

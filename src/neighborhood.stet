@@ -4,7 +4,7 @@ import random { Rng }
 import ./grid { Spot }
 import ./maze { Nook }
 import ./neighbors { Neighbor, Person }
-import ./routes { ends_in_sleep, find_route }
+import ./neighborhood_search { ends_in_sleep, find_route }
 import ./scene { Move, Scene, ShyDog }
 import ./soundness { is_sound }
 import ./streets { Streets, Tile }

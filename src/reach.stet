@@ -1,6 +1,6 @@
 // Finds all the squares that a `go` would take the dog to, in one search.
 import ./grid { Spot }
-import ./routes { all_moves }
+import ./neighborhood_search { all_moves }
 import ./scene { Move, Scene }
 import ./streets { Streets }
 import ./trips { Trip }

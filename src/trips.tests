@@ -1,10 +1,10 @@
 // Compares trips with a slow model, which is written from the rules in NOTES.md and shares only the
-// moves themselves with the planner.
+// moves themselves with trip_search.
 import random { Rng }
 import ./game { Game }
 import ./grid { Direction }
 import ./neighborhood
-import ./planner
+import ./trip_search
 import ./reach { reachable_squares }
 
 const steps: List<Move> = [:walk(:north), :walk(:east), :walk(:south), :walk(:west), :wait]
@@ -148,7 +148,7 @@ test "trips in real neighborhoods match the model" {
       :delivery(start.shy_dogs[rng.below(3)].den),
     ]
     for goal in goals {
-      outcome = Outcome.way(planner.plan(Trip { streets, start, goal })) catch obstacle {
+      outcome = Outcome.way(trip_search.plan(Trip { streets, start, goal })) catch obstacle {
         Outcome.refused(obstacle)
       }
 

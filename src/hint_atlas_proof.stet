@@ -1,5 +1,5 @@
 // How an atlas's numbers stand for the scenes and outlines of find_route.
-part of routes
+part of neighborhood_search
 
 spec fn describes(page: Page, scene: Scene, outlines: Set<Outline>, streets: Streets) -> Bool {
   page.is_asleep == scene.is_asleep

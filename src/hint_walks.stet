@@ -1,6 +1,6 @@
 // A walk round takes the dog to a garland that lies in front of a waiting shy dog's gap, and noses
 // it in. On the way, the dog may wait and be honored, but it sheds no garland and pushes none.
-import ./routes { find_route }
+import ./neighborhood_search { find_route }
 import ./scene { Move, Scene }
 import ./streets { Streets }
 

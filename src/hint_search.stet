@@ -1,8 +1,7 @@
 // The search behind a hint. find_route forgets a garland once the dog has walked away from it, so
 // where that finds nothing, this tries every walk round, and calls it again after each delivery.
-// Making find_route itself look harder would change the neighborhood that a seed gives.
-import ./rounds { Routes, is_dead_end, is_delivery, lacks_a_route, opens_a_route, step_round }
-import ./routes { Atlas, all_moves, find_route, find_route_by_atlas }
+import ./hint_walks { Routes, is_dead_end, is_delivery, lacks_a_route, opens_a_route, step_round }
+import ./neighborhood_search { Atlas, all_moves, find_route, find_route_by_atlas }
 import ./scene { Move, Scene }
 import ./streets { Streets }
 

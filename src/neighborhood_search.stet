@@ -1,6 +1,9 @@
-// Finds a way from a scene to bed. It plays by the real rules, so each route that it finds works.
-// To be quick, it skips some moves and some scenes, so it can miss a route, or a shorter one.
-part atlas, atlas_proof
+// The search that makes neighborhoods, by finding a route from a scene to bed. Hints start from it
+// too. It plays by the real rules, so each route that it finds works. To be quick, it skips some
+// moves and some scenes, so it can miss a route, or a shorter one.
+//
+// Any change to what it finds changes the neighborhood that a seed gives.
+part hint_atlas, hint_atlas_proof
 
 import ./grid { Direction, Spot }
 import ./scene { Move, Scene }

@@ -1,6 +1,8 @@
-// Runs find_route from many scenes in one neighborhood. Searches from nearby scenes meet mostly the
+// A hint may run find_route from thousands of scenes. Searches from nearby scenes meet mostly the
 // same ones, so an atlas numbers them, and only plays each move from each scene once.
-part of routes
+//
+// Only hints use this. It's a part of find_route's module because it takes the same private steps.
+part of neighborhood_search
 
 // Where a move leads. `to` has the number of the next scene.
 type Exit = untried | closed | to(Size)

@@ -1,4 +1,4 @@
-// Finds a trip's moves. Unlike the search for a route, this skips no scene, so it misses no way.
+// The search behind a trip. Unlike find_route, this skips no scene, so it misses no way.
 import ./grid { Direction }
 import ./scene { Move, Scene }
 import ./trips { Obstacle, Trip }
