@@ -1,6 +1,7 @@
-// Reads what the player types.
+// Reads what the player types, and spells moves the same way.
 import ./grid { Direction, Spot }
 import ./neighbors { Person }
+import ./scene { Move }
 import ./trips { Goal }
 
 // A wriggle with no direction goes backward, and a nose with none goes forward.
@@ -101,4 +102,20 @@ fn parse_steps(word: Str) -> List<Command>? {
   var steps = List<Command>()
   for letter in word.chars { steps.push(:walk(try parse_direction("{letter}"))) }
   steps
+}
+
+// Writes moves as the player would type them.
+pub fn spell(moves: [Move]) -> Text {
+  var line = ""
+  for i, move in moves {
+    if i > 0 and not (move is :walk(_) and moves[i - 1] is :walk(_)) { line += ", " }
+    match move {
+      :walk(direction) => line += direction.letter
+      :wriggle(direction) => line += "wriggle {direction.letter}"
+      :wait => line += "wait"
+      :sleep => line += "sleep"
+    }
+  }
+
+  line
 }

@@ -47,3 +47,13 @@ test "one mistake spoils the whole line" {
 test "any line is either refused or means something" (line: Text) {
   if parse(line) is some(commands) { expect not commands.is_empty() }
 }
+
+test "moves can be typed just as they're spelled" (moves: List<Move>) {
+  if moves.is_empty() { return }
+  expect parse(spell(moves)) == moves.map(move => match move {
+    :walk(direction) => Command.walk(direction)
+    :wriggle(direction) => :wriggle(direction)
+    :wait => :wait
+    :sleep => :sleep
+  })
+}

@@ -2,10 +2,10 @@
 import ./grid { Spot }
 import ./manners { a_trip_does_as_asked, is_accomplished, is_as_asked }
 import ./neighborhood { Neighborhood }
-import ./trip_search
 import ./reach { reachable_squares }
 import ./scene { Move, Scene, keep_their_yards }
 import ./soundness { is_sound, neighbors_stand_in_courtyards }
+import ./trip_search
 import ./trips { Goal, Trip, each_move_is_a_step }
 
 // The scene after some number of turns.

@@ -1,9 +1,10 @@
 // Advises a player who is lost, or who may be stuck.
+import ./commands
 import ./game { Game }
-import ./neighborhood { Neighborhood }
-import ./hint_walks { Routes, is_dead_end }
-import ./scene { Move, Scene }
 import ./hint_search { Search }
+import ./hint_walks { Routes, is_dead_end }
+import ./neighborhood { Neighborhood }
+import ./scene { Move, Scene }
 import ./streets { Streets }
 
 pub type Hint = go(List<Move>) | undo(count: Int) | keep_sleeping
@@ -162,23 +163,8 @@ fn follow(streets: Streets, scene: Scene, move: Move) -> Scene {
 // What follows the colon can be pasted just as it is, so it mustn't be wrapped.
 pub fn Hint.message(self) -> Text {
   match self {
-    :go(moves) => "It comes to you, entirely unaided:\n{spell(moves)}"
+    :go(moves) => "It comes to you, entirely unaided:\n{commands.spell(moves)}"
     :undo(count) => "You see no way to bed, though the city may be hiding one. Try: undo {count}"
     :keep_sleeping => "You are asleep. It cannot be improved upon."
   }
-}
-
-pub fn spell(moves: [Move]) -> Text {
-  var line = ""
-  for i, move in moves {
-    if i > 0 and not (move is :walk(_) and moves[i - 1] is :walk(_)) { line += ", " }
-    match move {
-      :walk(direction) => line += direction.letter
-      :wriggle(direction) => line += "wriggle {direction.letter}"
-      :wait => line += "wait"
-      :sleep => line += "sleep"
-    }
-  }
-
-  line
 }

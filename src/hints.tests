@@ -1,6 +1,5 @@
 // Hints in sketched neighborhoods. Those in real ones are in end_to_end/hints.tests.
 import random { Rng }
-import ./commands { Command }
 import ./grid { Direction }
 import ./neighborhood_search { find_route }
 import ./session { Session }
@@ -175,14 +174,4 @@ test "a remembered route is given in its position, however that came about" (
   rng.shuffle(edit twin.scene.ground)
   twin.scene.neighbors[0].is_resting = has_just_stepped
   expect guide.advise(Game(twin.neighborhood())) == :go(errand)
-}
-
-test "a hint's moves can be typed just as they're spelled" (moves: List<Move>) {
-  if moves.is_empty() { return }
-  expect commands.parse(spell(moves)) == moves.map(move => match move {
-    :walk(direction) => Command.walk(direction)
-    :wriggle(direction) => :wriggle(direction)
-    :wait => :wait
-    :sleep => :sleep
-  })
 }

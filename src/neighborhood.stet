@@ -3,8 +3,8 @@
 import random { Rng }
 import ./grid { Spot }
 import ./maze { Nook }
-import ./neighbors { Neighbor, Person }
 import ./neighborhood_search { ends_in_sleep, find_route }
+import ./neighbors { Neighbor, Person }
 import ./scene { Move, Scene, ShyDog }
 import ./soundness { is_sound }
 import ./streets { Streets, Tile }

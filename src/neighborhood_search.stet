@@ -6,7 +6,7 @@
 part hint_atlas, hint_atlas_proof
 
 import ./grid { Direction, Spot }
-import ./scene { Move, Scene }
+import ./scene { Move, Scene, all_moves }
 import ./streets { Streets }
 
 // Says whether every move is allowed, and the dog ends up asleep.
@@ -41,10 +41,6 @@ fn outline(streets: Streets, scene: Scene) -> Outline {
 fn add_flag(edit flags: Int, is_set: Bool) {
   flags = flags * 2 + if is_set { 1 } else { 0 }
 }
-
-pub const all_moves: List<Move> = Direction.all.map(direction => Move.walk(direction))
-  + Direction.all.map(direction => Move.wriggle(direction))
-  + [Move.wait, Move.sleep]
 
 // The search only sheds a garland at an opening that's too narrow, straight ahead or behind.
 fn is_worth_trying(streets: Streets, scene: Scene, move: Move) -> Bool {

@@ -1,7 +1,6 @@
 // Finds all the squares that a `go` would take the dog to, in one search.
 import ./grid { Spot }
-import ./neighborhood_search { all_moves }
-import ./scene { Move, Scene }
+import ./scene { Move, Scene, all_moves }
 import ./streets { Streets }
 import ./trips { Trip }
 

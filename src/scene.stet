@@ -6,6 +6,11 @@ import ./streets { Streets, Tile, width_with }
 
 pub type Move = walk(Direction) | wriggle(Direction) | wait | sleep
 
+// Searches try them in this order, so it decides each seed's map, and what a hint says.
+pub const all_moves: List<Move> = Direction.all.map(direction => Move.walk(direction))
+  + Direction.all.map(direction => Move.wriggle(direction))
+  + [Move.wait, Move.sleep]
+
 pub type Refusal =
   | no_room(tile: Tile, width: Int)
   // The width is the dog's, with the garland still on.

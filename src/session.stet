@@ -4,7 +4,7 @@ import ./commands { Command }
 import ./drawing
 import ./game { Game }
 import ./grid { Direction }
-import ./hints { Guide, spell }
+import ./hints { Guide }
 import ./narrator
 import ./neighborhood { Neighborhood }
 import ./reach { reachable_squares }
@@ -140,7 +140,7 @@ fn Session.travel(edit self, goal: Goal, edit reply: Reply) {
   }
 
   // Like a hint's moves, these aren't wrapped, so that they can be pasted.
-  reply.log.push("You set out in state:\n{spell(way)}")
+  reply.log.push("You set out in state:\n{commands.spell(way)}")
   positions = @game.past.last_items(way.size) + [@game.now]
   for i, move in way {
     @narrate(positions[i].scene, move, positions[i + 1].scene, edit reply)

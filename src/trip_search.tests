@@ -1,4 +1,4 @@
-import ./hints { spell }
+import ./commands { spell }
 import ./neighbors { Person }
 import ./scene { ShyDog }
 import ./sketches { Sketch, at, sketch }

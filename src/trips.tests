@@ -4,8 +4,8 @@ import random { Rng }
 import ./game { Game }
 import ./grid { Direction }
 import ./neighborhood
-import ./trip_search
 import ./reach { reachable_squares }
+import ./trip_search
 
 const steps: List<Move> = [:walk(:north), :walk(:east), :walk(:south), :walk(:west), :wait]
 
