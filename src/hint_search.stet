@@ -1,6 +1,7 @@
 // The search behind a hint. find_route forgets a garland once the dog has walked away from it, so
 // where that finds nothing, this tries every walk round, and calls it again after each delivery.
-import ./hint_walks { Routes, is_dead_end, is_delivery, lacks_a_route, opens_a_route, step_round }
+import ./hint_memory { RouteMemory }
+import ./hint_walks { is_dead_end, is_delivery, lacks_a_route, opens_a_route, step_round }
 import ./neighborhood_search { Atlas, find_route, find_route_by_atlas }
 import ./scene { Move, Scene, all_moves }
 import ./streets { Streets }
@@ -16,8 +17,8 @@ pub type Search {
   claim have_no_route(@streets, @searched)
 
 // Says whether the walks that were in vain still would be, with these routes known.
-pub spec fn Search.is_up_to_date(self, known: Routes) -> Bool {
-  lead_nowhere(@streets, known, @walked, @walked.size)
+pub spec fn Search.is_up_to_date(self, memory: RouteMemory) -> Bool {
+  lead_nowhere(@streets, memory, @walked, @walked.size)
 }
 
 pub fn Search.new(streets: Streets) -> Search {
@@ -25,22 +26,19 @@ pub fn Search.new(streets: Streets) -> Search {
 }
 
 // Takes up a route that's already known, if it comes to a scene that has one.
-pub fn Search.route_from(edit self, scene: Scene, known: Routes) -> List<Move>? {
-  proved require @is_up_to_date(known)
-  claim identical(@streets, old @streets) and @is_up_to_date(known)
-  claim if known.get(scene.tidied()) is some(route) {
-    result == route
-  } else {
-    result is not some([])
-  }
+pub fn Search.route_from(edit self, scene: Scene, memory: RouteMemory) -> List<Move>? {
+  proved require @is_up_to_date(memory)
+  claim identical(@streets, old @streets) and @is_up_to_date(memory)
+  claim if memory.recall(scene) is some(route) { result == route } else { result is not some([]) }
 
-  claim if result is none { is_dead_end(@streets, known, scene) } by {
-    prove every walk: [Move] { not opens_a_route(@streets, known, scene, walk) } by {
-      no_walk_helps(@streets, known, @walked, scene, walk)
+  claim if result is none { is_dead_end(@streets, memory, scene) } by {
+    prove every walk: [Move] { not opens_a_route(@streets, memory, scene, walk) } by {
+      no_walk_helps(@streets, memory, @walked, scene, walk)
     }
   }
 
-  direct_route(@streets, scene, edit @atlas, edit @searched, known) else @route_round(scene, known)
+  direct_route(@streets, scene, edit @atlas, edit @searched, memory)
+    else @route_round(scene, memory)
 }
 
 fn direct_route(
@@ -48,18 +46,14 @@ fn direct_route(
   scene: Scene,
   edit atlas: Atlas,
   edit searched: Set<Scene>,
-  known: Routes,
+  memory: RouteMemory,
 ) -> List<Move>? {
   proved require identical(atlas.streets, streets) and have_no_route(streets, searched)
   claim identical(atlas.streets, streets) and have_no_route(streets, searched)
-  claim if result is none { lacks_a_route(streets, known, scene) }
-  claim if known.get(scene.tidied()) is some(route) {
-    result == route
-  } else {
-    result is not some([])
-  }
+  claim if result is none { lacks_a_route(streets, memory, scene) }
+  claim if memory.recall(scene) is some(route) { result == route } else { result is not some([]) }
 
-  if known.get(scene.tidied()) is some(route) { return route }
+  if memory.recall(scene) is some(route) { return route }
   if searched.has(scene) { return none }
 
   // Most hints need just one search, and an atlas would only slow that down.
@@ -74,9 +68,9 @@ fn direct_route(
 }
 
 // Tries the shortest walks first. The scenes that this adds to `walked` are also its queue.
-fn Search.route_round(edit self, start: Scene, known: Routes) -> List<Move>? {
-  proved require @is_up_to_date(known)
-  claim identical(@streets, old @streets) and @is_up_to_date(known)
+fn Search.route_round(edit self, start: Scene, memory: RouteMemory) -> List<Move>? {
+  proved require @is_up_to_date(memory)
+  claim identical(@streets, old @streets) and @is_up_to_date(memory)
   claim result is not some([])
   claim if result is none { @walked.has(start) }
 
@@ -89,19 +83,21 @@ fn Search.route_round(edit self, start: Scene, known: Routes) -> List<Move>? {
     invariant identical(@atlas.streets, @streets)
 
     // Nothing before them has opened a route, so an empty queue means a dead end.
-    invariant have_no_route(@streets, @searched) and lead_nowhere(@streets, known, @walked, done)
+    invariant have_no_route(@streets, @searched) and lead_nowhere(@streets, memory, @walked, done)
 
     scene = copy @walked.key_at(done)
     for i, move in all_moves {
       invariant done < @walked.size and @walked.key_at(done) == scene and @walked.has(start)
-      invariant have_no_route(@streets, @searched) and lead_nowhere(@streets, known, @walked, done)
+      invariant have_no_route(@streets, @searched) and lead_nowhere(@streets, memory, @walked, done)
       invariant identical(@atlas.streets, @streets)
-      invariant every j in 0..i { gains_nothing(@streets, known, @walked, scene, all_moves[j]) }
+      invariant every j in 0..i {
+        gains_nothing(@streets, memory, @walked, scene, all_moves[j])
+      }
 
       next = step_round(@streets, scene, move) else continue
       walk = walks[done - first] + [move]
       if is_delivery(scene, next)
-          and direct_route(@streets, next, edit @atlas, edit @searched, known) is some(rest) {
+          and direct_route(@streets, next, edit @atlas, edit @searched, memory) is some(rest) {
         @walked.clear()  // These weren't all in vain.
         return walk + rest
       }
@@ -123,37 +119,42 @@ spec fn have_no_route(streets: Streets, scenes: Set<Scene>) -> Bool {
 // route.
 spec fn gains_nothing(
   streets: Streets,
-  known: Routes,
+  memory: RouteMemory,
   scenes: Set<Scene>,
   scene: Scene,
   move: Move,
 ) -> Bool {
   next = step_round(streets, scene, move) else return true
-  scenes.has(next) and if is_delivery(scene, next) { lacks_a_route(streets, known, next) }
+  scenes.has(next) and if is_delivery(scene, next) { lacks_a_route(streets, memory, next) }
 }
 
 // Says whether no move gains anything from the first `count` of these scenes.
-spec fn lead_nowhere(streets: Streets, known: Routes, scenes: Set<Scene>, count: Int) -> Bool {
+spec fn lead_nowhere(
+  streets: Streets,
+  memory: RouteMemory,
+  scenes: Set<Scene>,
+  count: Int,
+) -> Bool {
   count <= scenes.size and every i in 0..count {
     every move in all_moves {
-      gains_nothing(streets, known, scenes, scenes.key_at(i), move)
+      gains_nothing(streets, memory, scenes, scenes.key_at(i), move)
     }
   }
 }
 
 proof fn no_walk_helps(
   streets: Streets,
-  known: Routes,
+  memory: RouteMemory,
   scenes: Set<Scene>,
   scene: Scene,
   walk: [Move],
 ) {
-  require lead_nowhere(streets, known, scenes, scenes.size) and scenes.has(scene)
+  require lead_nowhere(streets, memory, scenes, scenes.size) and scenes.has(scene)
 
-  claim not opens_a_route(streets, known, scene, walk)
+  claim not opens_a_route(streets, memory, scene, walk)
 
   if walk.first() is some(move) and step_round(streets, scene, move) is some(next) {
-    prove gains_nothing(streets, known, scenes, scene, move)
-    no_walk_helps(streets, known, scenes, next, walk[1..])
+    prove gains_nothing(streets, memory, scenes, scene, move)
+    no_walk_helps(streets, memory, scenes, next, walk[1..])
   }
 }

@@ -1,11 +1,12 @@
 import ./grid { Direction }
+import ./hint_memory { memory_of }
 import ./sketches { Sketch, at, sketch }
 
 // Searches from a scene where find_route alone finds nothing.
 fn missed_route(place: Sketch) -> List<Move>? {
   expect find_route(place.streets, place.scene) is none
   var search = Search(place.streets)
-  search.route_from(place.scene, Map())
+  search.route_from(place.scene, RouteMemory())
 }
 
 // From here, the quick way to the west of the garland pushes it into a dead end.
@@ -49,5 +50,5 @@ test "after a delivery, the search takes up a route that's already known" {
   walk = [Direction.west, :west, :south, :south, :east, :east].map(way => Move.walk(way))
   rest: List<Move> = [:wait, :wait]
   var search = Search(lanes.streets)
-  expect search.route_from(lanes.scene, Map.of_pairs([(lanes.after(walk), rest)])) == walk + rest
+  expect search.route_from(lanes.scene, memory_of(lanes.after(walk), rest)) == walk + rest
 }

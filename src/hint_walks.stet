@@ -1,5 +1,6 @@
 // A walk round takes the dog to a garland that lies in front of a waiting shy dog's gap, and noses
 // it in. On the way, the dog may wait and be honored, but it sheds no garland and pushes none.
+import ./hint_memory { RouteMemory }
 import ./neighborhood_search { find_route }
 import ./scene { Move, Scene }
 import ./streets { Streets }
@@ -19,24 +20,26 @@ fn has_garland_at_gap(scene: Scene) -> Bool {
 
 pub fn is_delivery(before: Scene, after: Scene) -> Bool { after.shy_dogs != before.shy_dogs }
 
-// The routes that hints remember, by the tidied scenes that they start from.
-pub type Routes = Map<Scene, List<Move>>
-
 // Says whether no route from here is known, and none is found.
-pub spec fn lacks_a_route(streets: Streets, known: Routes, scene: Scene) -> Bool {
-  not known.has(scene.tidied()) and find_route(streets, scene) is none
+pub spec fn lacks_a_route(streets: Streets, memory: RouteMemory, scene: Scene) -> Bool {
+  not memory.knows(scene) and find_route(streets, scene) is none
 }
 
 // Says whether these moves are one walk round, or several in a row, after which there's a route.
-pub spec fn opens_a_route(streets: Streets, known: Routes, scene: Scene, walk: [Move]) -> Bool {
+pub spec fn opens_a_route(
+  streets: Streets,
+  memory: RouteMemory,
+  scene: Scene,
+  walk: [Move],
+) -> Bool {
   move = walk.first() else return false
   next = step_round(streets, scene, move) else return false
-  if walk.size > 1 { return opens_a_route(streets, known, next, walk[1..]) }
-  is_delivery(scene, next) and not lacks_a_route(streets, known, next)
+  if walk.size > 1 { return opens_a_route(streets, memory, next, walk[1..]) }
+  is_delivery(scene, next) and not lacks_a_route(streets, memory, next)
 }
 
 // Says whether no route is known or found from here, or after any walk round.
-pub spec fn is_dead_end(streets: Streets, known: Routes, scene: Scene) -> Bool {
-  lacks_a_route(streets, known, scene)
-    and every walk: [Move] { not opens_a_route(streets, known, scene, walk) }
+pub spec fn is_dead_end(streets: Streets, memory: RouteMemory, scene: Scene) -> Bool {
+  lacks_a_route(streets, memory, scene)
+    and every walk: [Move] { not opens_a_route(streets, memory, scene, walk) }
 }

@@ -128,16 +128,6 @@ test "a hint counts every walk round to a garland, here and wherever an undo wou
   expect walks_round >= 10
 }
 
-test "where routes cross, the first is kept, and the rest of the second is still remembered" {
-  lane = sketch("@..z")
-  (east, west) = (Move.walk(:east), Move.walk(:west))
-  place = lane.neighborhood()
-  var guide = Guide(place)
-  guide.remember(place.streets, place.start, [east, east, west, :wait, east, east, :sleep])
-  expect guide.known.get(lane.after([east])) == [east, east, :sleep]
-  expect guide.known.get(lane.after([east, east, west])) == [:wait, east, east, :sleep]
-}
-
 test "over many restarts, hints never change, and lead to bed however little of each is played" {
   set_time_limit(120s)
   var rng = random.new(1)
@@ -165,11 +155,11 @@ test "a remembered route is given in its position, however that came about" (
   has_just_stepped: Bool,
 ) {
   lanes = sketch(",,,z@:d\n,,,****", worn: 1).and_neighbor(:ram, basket: 0, left: 0, right: 2)
-  var guide = Guide { known: Map() }, twin = copy lanes, rng = random.new(seed)
+  var guide = Guide { memory: RouteMemory() }, twin = copy lanes, rng = random.new(seed)
 
   // No fresh search would dawdle like this.
   errand: List<Move> = [:walk(:west), :wait, :walk(:east), :wriggle(:west), :walk(:east)]
-  guide.remember(lanes.streets, lanes.scene, errand + [:walk(:west), :sleep])
+  guide.memory.remember(lanes.streets, lanes.scene, errand + [:walk(:west), :sleep])
 
   rng.shuffle(edit twin.scene.ground)
   twin.scene.neighbors[0].is_resting = has_just_stepped

@@ -67,7 +67,7 @@ pub fn Session.greeting(self, seed: Int) -> Text {
 
 pub fn Session.respond(edit self, line: Str) -> Text {
   // Nothing that the player types makes the hints forget a route, or change one.
-  claim @guide.keeps_routes_of(old @guide)
+  claim @guide.memory.keeps_routes_of(old @guide.memory)
 
   wishes = commands.parse(line)
     else return paragraphs(["You do not know that trick, and it is beneath you. Try help."])
