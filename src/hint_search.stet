@@ -7,26 +7,26 @@ import ./scene { Move, Scene, all_moves }
 import ./streets { Streets }
 
 // Keeps what it has tried in vain, since a wandering dog comes back to the same scenes many times.
-pub type Search {
+pub type HintSearch {
   pub readonly streets: Streets,
   atlas: Atlas,
-  searched: Set<Scene>,
-  walked: Set<Scene>,
+  searched: Set<Scene>,  // The scenes that find_route finds nothing from.
+  walked: Set<Scene>,    // The scenes that walks round have passed through.
 }
   claim identical(@atlas.streets, @streets)
   claim have_no_route(@streets, @searched)
 
-// Says whether the walks that were in vain still would be, with these routes known.
-pub spec fn Search.is_up_to_date(self, memory: RouteMemory) -> Bool {
+// Says whether the walks that were in vain still would be, with these routes remembered.
+pub spec fn HintSearch.is_up_to_date(self, memory: RouteMemory) -> Bool {
   lead_nowhere(@streets, memory, @walked, @walked.size)
 }
 
-pub fn Search.new(streets: Streets) -> Search {
-  Search { streets, atlas: Atlas(streets), searched: Set(), walked: Set() }
+pub fn HintSearch.new(streets: Streets) -> HintSearch {
+  HintSearch { streets, atlas: Atlas(streets), searched: Set(), walked: Set() }
 }
 
-// Takes up a route that's already known, if it comes to a scene that has one.
-pub fn Search.route_from(edit self, scene: Scene, memory: RouteMemory) -> List<Move>? {
+// Takes up a remembered route, if it comes to a scene that has one.
+pub fn HintSearch.route_to_bed(edit self, scene: Scene, memory: RouteMemory) -> List<Move>? {
   proved require @is_up_to_date(memory)
   claim identical(@streets, old @streets) and @is_up_to_date(memory)
   claim if memory.recall(scene) is some(route) { result == route } else { result is not some([]) }
@@ -37,38 +37,36 @@ pub fn Search.route_from(edit self, scene: Scene, memory: RouteMemory) -> List<M
     }
   }
 
-  direct_route(@streets, scene, edit @atlas, edit @searched, memory)
-    else @route_round(scene, memory)
+  @route_without_walk_round(scene, memory) else @route_with_walk_round(scene, memory)
 }
 
-fn direct_route(
-  streets: Streets,
+// Returns the remembered route from this very scene, or else whatever find_route finds from it.
+fn HintSearch.route_without_walk_round(
+  edit self,
   scene: Scene,
-  edit atlas: Atlas,
-  edit searched: Set<Scene>,
   memory: RouteMemory,
 ) -> List<Move>? {
-  proved require identical(atlas.streets, streets) and have_no_route(streets, searched)
-  claim identical(atlas.streets, streets) and have_no_route(streets, searched)
-  claim if result is none { lacks_a_route(streets, memory, scene) }
+  claim identical(@streets, old @streets) and identical(@walked, old @walked)
+  claim if result is none { lacks_a_route(@streets, memory, scene) }
   claim if memory.recall(scene) is some(route) { result == route } else { result is not some([]) }
 
   if memory.recall(scene) is some(route) { return route }
-  if searched.has(scene) { return none }
+  if @searched.has(scene) { return none }
 
   // Most hints need just one search, and an atlas would only slow that down.
-  route = if searched.is_empty() {
-    find_route(streets, scene)
+  route = if @searched.is_empty() {
+    find_route(@streets, scene)
   } else {
-    find_route_by_atlas(streets, scene, edit atlas)
+    find_route_by_atlas(@streets, scene, edit @atlas)
   }
 
-  if route is none { searched.add(scene) }
+  if route is none { @searched.add(scene) }
   route
 }
 
-// Tries the shortest walks first. The scenes that this adds to `walked` are also its queue.
-fn Search.route_round(edit self, start: Scene, memory: RouteMemory) -> List<Move>? {
+// Returns a walk round, and then the route from the delivery that ends it. Tries the shortest walks
+// first. The scenes that this adds to `walked` are also its queue.
+fn HintSearch.route_with_walk_round(edit self, start: Scene, memory: RouteMemory) -> List<Move>? {
   proved require @is_up_to_date(memory)
   claim identical(@streets, old @streets) and @is_up_to_date(memory)
   claim result is not some([])
@@ -96,8 +94,7 @@ fn Search.route_round(edit self, start: Scene, memory: RouteMemory) -> List<Move
 
       next = step_round(@streets, scene, move) else continue
       walk = walks[done - first] + [move]
-      if is_delivery(scene, next)
-          and direct_route(@streets, next, edit @atlas, edit @searched, memory) is some(rest) {
+      if is_delivery(scene, next) and @route_without_walk_round(next, memory) is some(rest) {
         @walked.clear()  // These weren't all in vain.
         return walk + rest
       }

@@ -5,8 +5,8 @@ import ./sketches { Sketch, at, sketch }
 // Searches from a scene where find_route alone finds nothing.
 fn missed_route(place: Sketch) -> List<Move>? {
   expect find_route(place.streets, place.scene) is none
-  var search = Search(place.streets)
-  search.route_from(place.scene, RouteMemory())
+  var search = HintSearch(place.streets)
+  search.route_to_bed(place.scene, RouteMemory())
 }
 
 // From here, the quick way to the west of the garland pushes it into a dead end.
@@ -49,6 +49,6 @@ test "after a delivery, the search takes up a route that's already known" {
   lanes = sketch(corner)
   walk = [Direction.west, :west, :south, :south, :east, :east].map(way => Move.walk(way))
   rest: List<Move> = [:wait, :wait]
-  var search = Search(lanes.streets)
-  expect search.route_from(lanes.scene, memory_of(lanes.after(walk), rest)) == walk + rest
+  var search = HintSearch(lanes.streets)
+  expect search.route_to_bed(lanes.scene, memory_of(lanes.after(walk), rest)) == walk + rest
 }

@@ -20,7 +20,7 @@ fn has_garland_at_gap(scene: Scene) -> Bool {
 
 pub fn is_delivery(before: Scene, after: Scene) -> Bool { after.shy_dogs != before.shy_dogs }
 
-// Says whether no route from here is known, and none is found.
+// Says whether no route from here is remembered, and none is found.
 pub spec fn lacks_a_route(streets: Streets, memory: RouteMemory, scene: Scene) -> Bool {
   not memory.knows(scene) and find_route(streets, scene) is none
 }
@@ -38,7 +38,7 @@ pub spec fn opens_a_route(
   is_delivery(scene, next) and not lacks_a_route(streets, memory, next)
 }
 
-// Says whether no route is known or found from here, or after any walk round.
+// Says whether no route is remembered or found from here, or after any walk round.
 pub spec fn is_dead_end(streets: Streets, memory: RouteMemory, scene: Scene) -> Bool {
   lacks_a_route(streets, memory, scene)
     and every walk: [Move] { not opens_a_route(streets, memory, scene, walk) }

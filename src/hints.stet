@@ -1,8 +1,9 @@
-// Advises a player who is lost, or who may be stuck.
+// Advises a player who is lost, or who may be stuck. A hint's route comes from hint_search.stet,
+// and is kept in hint_memory.stet.
 import ./commands
 import ./game { Game }
 import ./hint_memory { RouteMemory, follow }
-import ./hint_search { Search }
+import ./hint_search { HintSearch }
 import ./hint_walks { is_dead_end }
 import ./neighborhood { Neighborhood }
 import ./scene { Move, Scene }
@@ -53,8 +54,9 @@ pub fn Guide.advise(edit self, game: Game) -> Hint {
 
   scene = game.now.scene
   if scene.is_asleep { return :keep_sleeping }
-  var search = Search(game.place.streets)
-  route = @route_from(scene, edit search) else return :undo(@moves_to_undo(game, edit search))
+  var search = HintSearch(game.place.streets)
+  route =
+    @find_and_remember(scene, edit search) else return :undo(@moves_to_undo(game, edit search))
   :go(first_errand(game.place.streets, scene.tidied(), route))
 }
 
@@ -81,7 +83,7 @@ pub fn a_hint_is_given_again(
   )
 }
 
-fn Guide.route_from(edit self, scene: Scene, edit search: Search) -> List<Move>? {
+fn Guide.find_and_remember(edit self, scene: Scene, edit search: HintSearch) -> List<Move>? {
   proved require search.is_up_to_date(@memory)
   claim identical(search.streets, old search.streets)
   claim @memory.keeps_routes_of(old @memory)
@@ -92,14 +94,14 @@ fn Guide.route_from(edit self, scene: Scene, edit search: Search) -> List<Move>?
       and is_dead_end(search.streets, @memory, scene)
   }
 
-  route = try search.route_from(scene, @memory)
+  route = try search.route_to_bed(scene, @memory)
   @memory.remember(search.streets, scene, route)
   route
 }
 
 // Goes back to the latest scene that has a route, as the start always does. The search can miss a
 // route from one scene and find one from the next, so none may be skipped.
-fn Guide.moves_to_undo(edit self, game: Game, edit search: Search) -> Int {
+fn Guide.moves_to_undo(edit self, game: Game, edit search: HintSearch) -> Int {
   proved require identical(search.streets, game.place.streets) and search.is_up_to_date(@memory)
   claim @memory.keeps_routes_of(old @memory)
   claim are_dead_ends(game, old @memory, result)
@@ -111,7 +113,7 @@ fn Guide.moves_to_undo(edit self, game: Game, edit search: Search) -> Int {
     invariant are_dead_ends(game, @memory, count)
 
     earlier = game.past[game.past.size - count].scene
-    if @route_from(earlier, edit search) is not none { return count }
+    if @find_and_remember(earlier, edit search) is not none { return count }
   }
 
   game.now.turns
