@@ -1,9 +1,9 @@
 // The search behind a hint. find_route forgets a garland once the dog has walked away from it, so
 // where that finds nothing, this tries every walk round, and calls it again after each delivery.
 import ./hint_memory { RouteMemory }
-import ./hint_walks { is_dead_end, is_delivery, lacks_a_route, opens_a_route, step_round }
+import ./hint_walks { is_dead_end, lacks_a_route, opens_a_route, step_round }
 import ./neighborhood_search { Atlas, find_route, find_route_by_atlas }
-import ./scene { Move, Scene, all_moves }
+import ./scene { Move, Scene, all_moves, is_delivery }
 import ./streets { Streets }
 
 // Keeps what it has tried in vain, since a wandering dog comes back to the same scenes many times.

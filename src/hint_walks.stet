@@ -2,23 +2,16 @@
 // it in. On the way, the dog may wait and be honored, but it sheds no garland and pushes none.
 import ./hint_memory { RouteMemory }
 import ./neighborhood_search { find_route }
-import ./scene { Move, Scene }
+import ./scene { Move, Scene, is_delivery }
 import ./streets { Streets }
 
 // Returns the scene after this move, if the move can be part of a walk round.
 pub fn step_round(streets: Streets, scene: Scene, move: Move) -> Scene? {
-  if move is :wriggle(_) | :sleep or not has_garland_at_gap(scene) { return none }
+  if move is :wriggle(_) | :sleep { return none }
+  if not scene.shy_dogs.any(shy => scene.has_garland_ready_for(shy)) { return none }
   next = scene.after(streets, move) catch _ { return none }
   if next.ground == scene.ground or is_delivery(scene, next) { next } else { none }
 }
-
-fn has_garland_at_gap(scene: Scene) -> Bool {
-  scene.shy_dogs.any(shy => {
-    not shy.has_garland and scene.ground.any(garland => garland.distance(shy.gap) == 1)
-  })
-}
-
-pub fn is_delivery(before: Scene, after: Scene) -> Bool { after.shy_dogs != before.shy_dogs }
 
 // Says whether no route from here is remembered, and none is found.
 pub spec fn lacks_a_route(streets: Streets, memory: RouteMemory, scene: Scene) -> Bool {

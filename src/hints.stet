@@ -6,7 +6,7 @@ import ./hint_memory { RouteMemory, follow }
 import ./hint_search { HintSearch }
 import ./hint_walks { is_dead_end }
 import ./neighborhood { Neighborhood }
-import ./scene { Move, Scene }
+import ./scene { Move, Scene, is_delivery }
 import ./streets { Streets }
 
 pub type Hint = go(List<Move>) | undo(count: Int) | keep_sleeping
@@ -124,7 +124,7 @@ fn first_errand(streets: Streets, start: Scene, route: [Move]) -> List<Move> {
   var scene = start
   for i, move in route {
     next = follow(streets, scene, move)
-    if next.worn > scene.worn or next.shy_dogs != scene.shy_dogs { return copy route[..i + 1] }
+    if next.worn > scene.worn or is_delivery(scene, next) { return copy route[..i + 1] }
     scene = next
   }
 

@@ -1,6 +1,6 @@
 // Writes the log, which takes the dog as seriously as the dog does.
 import ./neighbors { Person }
-import ./scene { Move, Refusal, Scene }
+import ./scene { Move, Refusal, Scene, is_delivery }
 import ./streets { Streets, Tile }
 import ./trips { Obstacle }
 
@@ -58,7 +58,7 @@ fn passing(tile: Tile, width: Int) -> List<Text> {
 }
 
 fn nosing(before: Scene, after: Scene) -> List<Text> {
-  if after.shy_dogs_waiting() < before.shy_dogs_waiting() {
+  if is_delivery(before, after) {
     ["You nose a garland through the gap. {delivery(after.shy_dogs_waiting())}"]
   } else if after.ground.has(after.dog) {
     ["The marigolds will go no farther that way. You stand over them, as intended."]

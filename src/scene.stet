@@ -39,6 +39,14 @@ pub fn Scene.shy_dogs_waiting(self) -> Int { @shy_dogs.count(shy => not shy.has_
 
 pub fn Scene.heap_size(self, spot: Spot) -> Int { @ground.count(garland => garland == spot) }
 
+// Says whether this shy dog is still waiting, and a garland lies in front of its gap.
+pub fn Scene.has_garland_ready_for(self, shy: ShyDog) -> Bool {
+  not shy.has_garland and @ground.any(garland => garland.distance(shy.gap) == 1)
+}
+
+// Says whether the move between these scenes gave a shy dog its garland.
+pub fn is_delivery(before: Scene, after: Scene) -> Bool { after.shy_dogs != before.shy_dogs }
+
 // Leaves out what neither shows nor matters: the order in which garlands were shed, and whether a
 // neighbor with nothing left to give is resting. So scenes of one position are equal once tidied.
 pub fn Scene.tidied(self) -> Scene {

@@ -37,7 +37,7 @@ pub fn Trip.plain_obstacle(self) -> Obstacle? {
     :delivery(_) => {
       takers = @start.shy_dogs.filter(shy => @goal.may_deliver_to(shy))
       if takers.is_empty() { return :no_shy_dog }
-      lies_ready = takers.any(shy => @start.ground.any(garland => garland.distance(shy.gap) == 1))
+      lies_ready = takers.any(shy => @start.has_garland_ready_for(shy))
       if @start.worn == 0 and not lies_ready { return :no_garland }
     }
   }
