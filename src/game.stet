@@ -9,12 +9,12 @@ import ./trip_search
 import ./trips { Goal, Trip, each_move_is_a_step }
 
 // The scene after some number of turns.
-pub data Position { scene: Scene, turns: Size }
+pub data Snapshot { scene: Scene, turns: Size }
 
 pub type Game {
   pub readonly place: Neighborhood,
-  pub readonly now: Position,
-  pub readonly past: List<Position>,
+  pub readonly now: Snapshot,
+  pub readonly past: List<Snapshot>,
   trip_starts: List<Size> = [],  // Where in the past each trip began, if it still has a move there.
 }
   // However the player moves, undoes and restarts, the day's garlands are all still there.
@@ -44,18 +44,18 @@ spec fn Game.set_out_from(self, before: Game) -> Bool {
     and @past[start] == before.now
 }
 
-// Returns the position after this many of the record's moves and restarts.
-spec fn Game.position(self, count: Int) -> Position { @past.get(count) else @now }
+// Returns the snapshot after this many of the record's moves and restarts.
+spec fn Game.snapshot(self, count: Int) -> Snapshot { @past.get(count) else @now }
 
 // Says whether the record has this move at that place, just as `play` would have put it there.
 spec fn Game.has_played(self, at: Int, move: Move) -> Bool {
-  (before, after) = (@position(at), @position(at + 1))
+  (before, after) = (@snapshot(at), @snapshot(at + 1))
   expected = before.scene.after(@place.streets, move) catch _ { return false }
   after.scene == expected and after.turns == before.turns + 1
 }
 
 pub fn Game.new(place: Neighborhood) -> Game {
-  Game { place, now: Position { scene: place.start, turns: 0 }, past: [] }
+  Game { place, now: Snapshot { scene: place.start, turns: 0 }, past: [] }
 }
 
 // Fails with a Refusal if the move isn't allowed, and then no turn passes.
@@ -66,7 +66,7 @@ pub fn Game.play(edit self, move: Move) {
 
   scene = @now.scene.after(@place.streets, move)
   @past.push(@now)
-  @now = Position { scene, turns: @now.turns + 1 }
+  @now = Snapshot { scene, turns: @now.turns + 1 }
 }
 
 // Plays a whole trip, and returns its moves. Fails with an Obstacle, and then no turn passes.
@@ -96,7 +96,7 @@ pub fn Game.travel(edit self, goal: Goal) -> List<Move> {
   start = @past.size
   for i, move in way {
     invariant @past.size == start + i and @past[..start] == old @past
-    invariant @position(start) == old @now and trip.after(way[..i]) == @now.scene
+    invariant @snapshot(start) == old @now and trip.after(way[..i]) == @now.scene
 
     proof each_move_is_a_step(trip, way, i)
     proof a_trip_does_as_asked(trip, way[..i])
@@ -111,7 +111,7 @@ pub fn Game.restart(edit self) {
   claim @now.scene == @place.start and @now.turns == 0
 
   @past.push(@now)
-  @now = Position { scene: @place.start, turns: 0 }
+  @now = Snapshot { scene: @place.start, turns: 0 }
 }
 
 // Takes back the latest move or restart. Returns false if there's none.

@@ -1,7 +1,7 @@
 import ./sketches { small_neighborhood }
 
 test "undo retraces any game, and refused moves leave no trace" (opening: u8, moves: List<Move?>) {
-  var game = Game(small_neighborhood()), seen = List<Position>()
+  var game = Game(small_neighborhood()), seen = List<Snapshot>()
 
   // Starting partway along the route reaches deliveries and sleep, which random moves seldom do.
   route = game.place.route.first_items(opening).map(move => some(move))
@@ -16,7 +16,7 @@ test "undo retraces any game, and refused moves leave no trace" (opening: u8, mo
     seen.push(before)
   }
 
-  for position in reverse seen { expect game.undo() and game.now == position }
+  for snapshot in reverse seen { expect game.undo() and game.now == snapshot }
   expect not game.undo()
   expect game == Game(small_neighborhood())
 }
@@ -27,5 +27,5 @@ test "each move takes a turn, and a restart winds the clock back" {
   game.play(:wait)
   expect game.now.turns == 2
   game.restart()
-  expect game.now == Position { scene: game.place.start, turns: 0 }
+  expect game.now == Snapshot { scene: game.place.start, turns: 0 }
 }

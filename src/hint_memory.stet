@@ -1,40 +1,39 @@
 // The routes that hints remember. A new search from partway along a route could miss the rest, and
 // a player who follows the hints should never be sent back.
-import ./scene { Move, Scene }
+import ./scene { Move, Position, Scene }
 import ./streets { Streets }
 
-// Has the way on from each scene of every route. The scenes are tidied, so that it doesn't matter
-// how the player came to a position.
-pub type RouteMemory { routes: Map<Scene, List<Move>> }
+// Has the way on from each position along every route, however the player comes to it.
+pub type RouteMemory { routes: Map<Position, List<Move>> }
 
 pub fn RouteMemory.new() -> RouteMemory { RouteMemory { routes: Map() } }
 
-pub fn RouteMemory.recall(self, scene: Scene) -> List<Move>? { @routes.get(scene.tidied()) }
+pub fn RouteMemory.recall(self, scene: Scene) -> List<Move>? { @routes.get(scene.position()) }
 
-pub spec fn RouteMemory.knows(self, scene: Scene) -> Bool { @routes.has(scene.tidied()) }
+pub spec fn RouteMemory.knows(self, scene: Scene) -> Bool { @routes.has(scene.position()) }
 
 // Says whether every route that was remembered before still is, move for move.
 pub spec fn RouteMemory.keeps_routes_of(self, before: RouteMemory) -> Bool {
-  every scene, route in before.routes { @routes.get(scene) == route }
+  every position, route in before.routes { @routes.get(position) == route }
 }
 
-// Where this crosses an older route, the older one is kept. The scenes beyond the crossing are
+// Where this crosses an older route, the older one is kept. The positions beyond the crossing are
 // still remembered, since a hint's moves may lead there.
 pub fn RouteMemory.remember(edit self, streets: Streets, start: Scene, route: [Move]) {
   claim @keeps_routes_of(old self)
   claim if not route.is_empty() and not (old self).knows(start) { @recall(start) == route }
 
-  spec first = start.tidied()
-  var scene = start.tidied()
+  spec first = start.position()
+  var position = start.position()
   for i, move in route {
     invariant if i == 0 {
-      scene == first and identical(self, old self)
+      position == first and identical(self, old self)
     } else if not (old @routes).has(first) {
       @routes.get(first) == route
     }
 
-    if not @routes.has(scene) { @routes[scene] = copy route[i..] }
-    scene = follow(streets, scene, move).tidied()
+    if not @routes.has(position) { @routes[position] = copy route[i..] }
+    position = follow(streets, position, move).position()
   }
 }
 

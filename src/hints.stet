@@ -35,7 +35,7 @@ pub fn Guide.advise(edit self, game: Game) -> Hint {
   // Any moves that it gives are the first errand of the route that it remembers from here.
   claim if result is :go(moves) {
     @memory.recall(game.now.scene) is some(route)
-      and moves == first_errand(game.place.streets, game.now.scene.tidied(), route)
+      and moves == first_errand(game.place.streets, game.now.scene.position(), route)
   }
 
   // The player is never sent back past a position on a remembered route.
@@ -57,7 +57,7 @@ pub fn Guide.advise(edit self, game: Game) -> Hint {
   var search = HintSearch(game.place.streets)
   route =
     @find_and_remember(scene, edit search) else return :undo(@moves_to_undo(game, edit search))
-  :go(first_errand(game.place.streets, scene.tidied(), route))
+  :go(first_errand(game.place.streets, scene.position(), route))
 }
 
 // This is only here for its claim: once a hint has given moves in a position, it gives them there
@@ -77,7 +77,7 @@ pub fn a_hint_is_given_again(
     if advice is :go(_)
         and later_guide.memory.keeps_routes_of(first.memory)
         and identical(later.place, game.place)
-        and later.now.scene.tidied() == game.now.scene.tidied() {
+        and later.now.scene.position() == game.now.scene.position() {
       again == advice
     }
   )

@@ -19,11 +19,11 @@ spec fn is_under_way(trip: Trip, scene: Scene) -> Bool {
 
 pub spec fn is_accomplished(trip: Trip, scene: Scene) -> Bool {
   start = trip.start
-  is_tidy = scene.ground == start.ground and scene.shy_dogs == start.shy_dogs
+  moved_no_garland = scene.ground == start.ground and scene.shy_dogs == start.shy_dogs
   keep_their_baskets(start, scene, trip.goal) and match trip.goal {
-    :square(spot) => is_tidy and scene.worn == start.worn and scene.dog == spot
-    :bed => is_tidy and scene.worn == start.worn and trip.streets.at(scene.dog) is :bed
-    :visit(_) => is_tidy and scene.worn > start.worn
+    :square(spot) => moved_no_garland and scene.worn == start.worn and scene.dog == spot
+    :bed => moved_no_garland and scene.worn == start.worn and trip.streets.at(scene.dog) is :bed
+    :visit(_) => moved_no_garland and scene.worn > start.worn
     :delivery(_) => any i, shy in start.shy_dogs {
       is_asked_for(trip.goal, shy) and has_given_one(start, scene, i, shy.gap)
     }

@@ -47,18 +47,20 @@ pub fn Scene.has_garland_ready_for(self, shy: ShyDog) -> Bool {
 // Says whether the move between these scenes gave a shy dog its garland.
 pub fn is_delivery(before: Scene, after: Scene) -> Bool { after.shy_dogs != before.shy_dogs }
 
-// Leaves out what neither shows nor matters: the order in which garlands were shed, and whether a
-// neighbor with nothing left to give is resting. So scenes of one position are equal once tidied.
-pub fn Scene.tidied(self) -> Scene {
+// A scene without what neither shows nor matters: the order in which garlands were shed, and
+// whether a neighbor with nothing left to give is resting. Hints go by positions.
+pub type Position = Scene
+
+pub fn Scene.position(self) -> Position {
   claim result == Scene { ..self, ground: result.ground, neighbors: result.neighbors }
 
-  var tidy = copy self
-  tidy.ground.sort_by(garland => (garland.y, garland.x))
-  for edit neighbor in tidy.neighbors {
+  var position = copy self
+  position.ground.sort_by(garland => (garland.y, garland.x))
+  for edit neighbor in position.neighbors {
     if neighbor.basket == 0 { neighbor.is_resting = false }
   }
 
-  tidy
+  position
 }
 
 pub spec fn Scene.all_garlands(self) -> Int {

@@ -90,20 +90,20 @@ test "the dog neither walks nor backs into anyone" {
   expect yard.after([east, each(east, Move.wriggle(:east))]) fails :in_the_way(:hajurama)
 }
 
-test "tidying a scene changes nothing that shows, and nothing that a move does" (
+test "a position shows all that its scene does, and a move does the same to both" (
   moves: List<Move>,
 ) {
   yard = sketch(",,,,,,,*:d\n,,,,,,,@*.\n,,,,,,,*.*", worn: 3)
     .and_neighbor(:ram, basket: 1, left: 0, right: 6)
   var scene = yard.scene
   for move in List.filled(each(0..4), Move.walk(:west)) + moves {
-    tidy = scene.tidied()
-    expect numbered_map_lines(yard.streets, tidy) == numbered_map_lines(yard.streets, scene)
+    position = scene.position()
+    expect numbered_map_lines(yard.streets, position) == numbered_map_lines(yard.streets, scene)
     scene = scene.after(yard.streets, move) catch _ {
-      expect tidy.after(yard.streets, move) fails
+      expect position.after(yard.streets, move) fails
       continue
     }
 
-    expect tidy.after(yard.streets, move).tidied() == scene.tidied()
+    expect position.after(yard.streets, move).position() == scene.position()
   }
 }

@@ -14,7 +14,7 @@ import ./trips { Goal }
 
 const line_width = 78.0
 
-const advice = """
+const rules = """
   Get a garland to each shy dog, then sleep on the bed. To deliver one, stand
   beside the gap, wriggle away from it, and nose the garland through.
   Neighbors come for you inside their courtyards. Once beside you, they hang
@@ -79,7 +79,7 @@ pub fn Session.respond(edit self, line: Str) -> Text {
   }
 
   var parts = List<Text>()
-  if reply.shows_help { parts += [advice, drawing.legend, commands.summary] }
+  if reply.shows_help { parts += [rules, drawing.legend, commands.summary] }
   if reply.shows_map { parts.push(@view(reply.shows_reach)) }
   if not reply.log.is_empty() { parts.push(reply.log.join("\n")) }
   if reply.shows_map and @game.now.scene.is_asleep {
@@ -141,9 +141,9 @@ fn Session.travel(edit self, goal: Goal, edit reply: Reply) {
 
   // Like a hint's moves, these aren't wrapped, so that they can be pasted.
   reply.log.push("You set out in state:\n{commands.spell(way)}")
-  positions = @game.past.last_items(way.size) + [@game.now]
+  snapshots = @game.past.last_items(way.size) + [@game.now]
   for i, move in way {
-    @narrate(positions[i].scene, move, positions[i + 1].scene, edit reply)
+    @narrate(snapshots[i].scene, move, snapshots[i + 1].scene, edit reply)
   }
 }
 

@@ -81,7 +81,7 @@ test "the map and the dog's width are shown at the start, and after whatever may
 
 test "help gives the rules, the legend and the commands" {
   var session = session_after("look")
-  expect session.respond("help") == "{advice}\n\n{drawing.legend}\n\n{commands.summary}\n"
+  expect session.respond("help") == "{rules}\n\n{drawing.legend}\n\n{commands.summary}\n"
 }
 
 test "the closing report says how to leave, unless the player has left" {
