@@ -131,7 +131,6 @@ fn first_errand(streets: Streets, start: Scene, route: [Move]) -> List<Move> {
   copy route
 }
 
-// What follows the colon can be pasted just as it is, so it mustn't be wrapped.
 pub fn Hint.message(self) -> Text {
   match self {
     :go(moves) => "It comes to you, entirely unaided:\n{commands.spell(moves)}"

@@ -1,4 +1,5 @@
 // Writes the log, which takes the dog as seriously as the dog does.
+import ./logbook { Entry }
 import ./neighbors { Person }
 import ./scene { Move, Refusal, Scene, is_delivery }
 import ./streets { Streets, Tile }
@@ -7,8 +8,6 @@ import ./trips { Obstacle }
 pub const opening = "It is Kukur Tihar, when all Kathmandu honors its dogs, by which it presumably "
   + "means you. You had plans to sleep. But behind the gaps in these walls live shy dogs whom "
   + "everyone has missed, and you find you cannot settle until each has a garland."
-
-pub const honored = "You have been honored."
 
 table ceremony(person: Person) -> Str {
   :kamala   => "Aunt Kamala has never lost a dog yet."
@@ -34,8 +33,8 @@ table delivery(still_waiting: Int) -> Str {
   else => "A small paw draws it in. You wish to remain anonymous, and wait to be recognized."
 }
 
-// Tells what happened in one turn. An uneventful step gets no lines.
-pub fn narrate(streets: Streets, before: Scene, move: Move, after: Scene) -> List<Text> {
+// Tells what happened in one turn. An uneventful step gets no entries.
+pub fn narrate(streets: Streets, before: Scene, move: Move, after: Scene) -> List<Entry> {
   deeds: List<Text> = match move {
     :walk(_) => passing(streets.at(after.dog), after.width()) + nosing(before, after)
     :wriggle(_) => ["You wriggle backward out of a garland. It is a kind of abdication."]
@@ -43,7 +42,7 @@ pub fn narrate(streets: Streets, before: Scene, move: Move, after: Scene) -> Lis
     :sleep => ["You turn around three times and lie down. The festival may now conclude."]
   }
 
-  deeds + attentions(streets, before, after)
+  deeds.map(deed => Entry.remark(deed)) + attentions(streets, before, after)
 }
 
 fn passing(tile: Tile, width: Int) -> List<Text> {
@@ -69,26 +68,26 @@ fn nosing(before: Scene, after: Scene) -> List<Text> {
   }
 }
 
-fn attentions(streets: Streets, before: Scene, after: Scene) -> List<Text> {
-  var lines = List<Text>()
+fn attentions(streets: Streets, before: Scene, after: Scene) -> List<Entry> {
+  var entries = List<Entry>()
   var was_honored = before.neighbors.any(neighbor => neighbor.basket == 0)
   for i, neighbor in after.neighbors {
     earlier = before.neighbors[i]
     if neighbor.basket < earlier.basket {
-      var honors: Text = honored
+      var honors = "You have been honored."
       for _ in neighbor.basket..earlier.basket {
         if was_honored { honors += " Again." }
         was_honored = true
       }
 
-      lines.push(ceremony(neighbor.person))
-      lines.push(honors)
+      entries.push(:remark(ceremony(neighbor.person)))
+      entries.push(:honor(honors))
     } else if neighbor.is_after(streets, after.dog) and not earlier.is_after(streets, before.dog) {
-      lines.push(approach(neighbor.person))
+      entries.push(:remark(approach(neighbor.person)))
     }
   }
 
-  lines
+  entries
 }
 
 pub fn excuse(refusal: Refusal) -> Text {

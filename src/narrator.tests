@@ -5,6 +5,9 @@ const east = Move.walk(:east)
 fn last_turn(place: Sketch, moves: [Move]) -> List<Text> {
   last = moves.size - 1
   narrate(place.streets, place.after(moves[..last]), moves[last], place.after(moves))
+    .map(entry => match entry {
+      :remark(text) | :honor(text) | :receipt(text) => text
+    })
 }
 
 test "every honor after the first is an Again" {

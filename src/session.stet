@@ -1,18 +1,16 @@
 // The conversation with the player: a line comes in, and lines go out.
-import unicode/wrapping
 import ./commands { Command }
 import ./drawing
 import ./game { Game }
 import ./grid { Direction }
 import ./hints { Guide }
+import ./logbook { Logbook, wrap }
 import ./narrator
 import ./neighborhood { Neighborhood }
 import ./reach { reachable_squares }
 import ./report
 import ./scene { Move, Scene }
 import ./trips { Goal }
-
-const line_width = 78.0
 
 const rules = """
   Get a garland to each shy dog, then sleep on the bed. To deliver one, stand
@@ -27,26 +25,20 @@ pub type Session { game: Game, guide: Guide, pub readonly has_quit: Bool = false
 
 // What the commands on one line have to say. One that can't be done cancels the rest of the line.
 data Reply {
-  log: List<Text> = [],
+  log: Logbook = Logbook(),
   shows_map: Bool = false,
   shows_reach: Bool = false,
   shows_help: Bool = false,
   is_cut_short: Bool = false,
 }
 
-// A long run of moves would say the same things over and over. Only honors bear repeating.
-fn Reply.tell(edit self, news: Str) {
-  entry = wrap(news)
-  if news.starts_with(narrator.honored) or not @log.has(entry) { @log.push(entry) }
-}
-
 fn Reply.tell_undone(edit self, count: Int) {
-  @log.push("You have {count.with_noun("move", "moves")} struck from the record.")
+  @log.add(:receipt("You have {count.with_noun("move", "moves")} struck from the record."))
   @shows_map = true
 }
 
 fn Reply.stop(edit self, reason: Str) {
-  @tell(reason)
+  @log.add(:remark(reason))
   @is_cut_short = true
 }
 
@@ -81,7 +73,7 @@ pub fn Session.respond(edit self, line: Str) -> Text {
   var parts = List<Text>()
   if reply.shows_help { parts += [rules, drawing.legend, commands.summary] }
   if reply.shows_map { parts.push(@view(reply.shows_reach)) }
-  if not reply.log.is_empty() { parts.push(reply.log.join("\n")) }
+  if not reply.log.entries.is_empty() { parts.push(reply.log.entries.join("\n")) }
   if reply.shows_map and @game.now.scene.is_asleep {
     parts.push(report.closing_report(@game))
     if not @has_quit {
@@ -110,10 +102,10 @@ fn Session.obey(edit self, command: Command, edit reply: Reply) {
     :undo_trip => @undo_trip(edit reply)
     :restart => {
       @game.restart()
-      reply.log.push("That was a rehearsal.")
+      reply.log.add(:receipt("That was a rehearsal."))
       reply.shows_map = true
     }
-    :hint => reply.log.push(@guide.advise(@game).message())
+    :hint => reply.log.add(:receipt(@guide.advise(@game).message()))
     :look => reply.shows_map = true
     :reach => {
       reply.shows_map = true
@@ -136,11 +128,10 @@ fn Session.play(edit self, move: Move, edit reply: Reply) {
 fn Session.travel(edit self, goal: Goal, edit reply: Reply) {
   way = @game.travel(goal) catch obstacle { return reply.stop(narrator.trip_excuse(obstacle)) }
   if way.is_empty() {
-    return reply.tell("You are already there, and it is the better for it.")
+    return reply.log.add(:remark("You are already there, and it is the better for it."))
   }
 
-  // Like a hint's moves, these aren't wrapped, so that they can be pasted.
-  reply.log.push("You set out in state:\n{commands.spell(way)}")
+  reply.log.add(:receipt("You set out in state:\n{commands.spell(way)}"))
   snapshots = @game.past.last_items(way.size) + [@game.now]
   for i, move in way {
     @narrate(snapshots[i].scene, move, snapshots[i + 1].scene, edit reply)
@@ -148,7 +139,7 @@ fn Session.travel(edit self, goal: Goal, edit reply: Reply) {
 }
 
 fn Session.narrate(self, before: Scene, move: Move, after: Scene, edit reply: Reply) {
-  for news in narrator.narrate(@game.place.streets, before, move, after) { reply.tell(news) }
+  for entry in narrator.narrate(@game.place.streets, before, move, after) { reply.log.add(entry) }
   reply.shows_map = true
 }
 
@@ -182,10 +173,6 @@ fn Session.view(self, shows_reach: Bool) -> Text {
   marks = if shows_reach { reachable_squares(streets, scene) } else { Set() }
   map = drawing.numbered_map_lines(streets, scene, marks)
   (map + drawing.status_lines(streets, scene)).join("\n")
-}
-
-fn wrap(prose: Str) -> Text {
-  wrapping.at_spaces(prose, line_width, word => F64(word.size)).join("\n")
 }
 
 fn paragraphs(parts: [Text]) -> Text { parts.join("\n\n") + "\n" }

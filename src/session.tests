@@ -61,6 +61,18 @@ test "a run of moves doesn't repeat itself" {
   expect session.respond("e, wait, w, e").count("under the gate") == 1
 }
 
+test "each honor, hint, undo and restart on a line is logged, even in the same words" {
+  (round, words) = each(
+    ("ee, restart", "You have been honored."),
+    ("hint", "It comes to you"),
+    ("e, undo", "struck from the record"),
+    ("go 1 0, undo trip", "struck from the record"),
+    ("restart", "That was a rehearsal."),
+  )
+  var session = session_after("look")
+  expect session.respond("{round}, {round}").count(words) == 2
+}
+
 test "a sleeping dog makes no move" {
   var session = session_after("eeseenee, wriggle, nose, wwswwww, sleep")
   expect session.respond(each("e", "wriggle", "nose", "wait")).starts_with("You are asleep")
