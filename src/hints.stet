@@ -1,6 +1,5 @@
 // Advises a player who is lost, or who may be stuck. A hint's route comes from hint_search.stet,
 // and is kept in hint_memory.stet.
-import ./commands
 import ./game { Game }
 import ./hint_memory { RouteMemory, follow }
 import ./hint_search { HintSearch }
@@ -129,12 +128,4 @@ fn first_errand(streets: Streets, start: Scene, route: [Move]) -> List<Move> {
   }
 
   copy route
-}
-
-pub fn Hint.message(self) -> Text {
-  match self {
-    :go(moves) => "It comes to you, entirely unaided:\n{commands.spell(moves)}"
-    :undo(count) => "You see no way to bed, though the city may be hiding one. Try: undo {count}"
-    :keep_sleeping => "You are asleep. It cannot be improved upon."
-  }
 }

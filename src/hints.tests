@@ -1,6 +1,7 @@
 // Hints in sketched neighborhoods. Those in real ones are in end_to_end/hints.tests.
 import random { Rng }
 import ./grid { Direction }
+import ./narrator
 import ./neighborhood_search { find_route }
 import ./session { Session }
 import ./sketches { sketch, small_neighborhood }
@@ -20,8 +21,8 @@ pub fn take_hint(edit game: Game, edit guide: Guide) -> Hint {
 test "hints give the route away one errand at a time" {
   var game = Game(small_neighborhood()), guide = Guide(game.place)
   for errand in ["ee", "seenee, wriggle w, e", "wwswwww, sleep"] {
-    expect take_hint(edit game, edit guide).message()
-      == "It comes to you, entirely unaided:\n{errand}"
+    expect narrator.advice(take_hint(edit game, edit guide))
+      == :receipt("It comes to you, entirely unaided:\n{errand}")
   }
 
   expect guide.advise(game) == :keep_sleeping
@@ -40,7 +41,9 @@ test "the advice to undo counts back to the mistake, however long ago that was" 
   game.play(:wriggle(:west))
   waits = each(0..8)
   for _ in 0..waits { game.play(:wait) }
-  expect guide.advise(game).message().ends_with("Try: undo {waits + 1}")
+  hint = guide.advise(game)
+  expect hint == :undo(waits + 1)
+  expect narrator.advice(hint) is :receipt(words) and words.ends_with("Try: undo {waits + 1}")
 }
 
 test "every advice to undo admits that there may be a way, on one line" (waits: u8) {

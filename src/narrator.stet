@@ -1,4 +1,7 @@
-// Writes the log, which takes the dog as seriously as the dog does.
+// Has every sentence of the log, which takes the dog as seriously as the dog does.
+import ./commands { spell }
+import ./grid { Direction }
+import ./hints { Hint }
 import ./logbook { Entry }
 import ./neighbors { Person }
 import ./scene { Move, Refusal, Scene, is_delivery }
@@ -88,6 +91,34 @@ fn attentions(streets: Streets, before: Scene, after: Scene) -> List<Entry> {
   }
 
   entries
+}
+
+pub fn setting_out(way: [Move]) -> Entry { :receipt("You set out in state:\n{spell(way)}") }
+
+pub const already_there = Entry.remark("You are already there, and it is the better for it.")
+
+pub fn undone(count: Int) -> Entry {
+  :receipt("You have {count.with_noun("move", "moves")} struck from the record.")
+}
+
+pub const restarted = Entry.receipt("That was a rehearsal.")
+
+pub fn advice(hint: Hint) -> Entry {
+  :receipt(match hint {
+    :go(moves) => "It comes to you, entirely unaided:\n{spell(moves)}"
+    :undo(count) => "You see no way to bed, though the city may be hiding one. Try: undo {count}"
+    :keep_sleeping => "You are asleep. It cannot be improved upon."
+  })
+}
+
+// The rest are the reasons why a line stops short.
+pub const unknown_command = "You do not know that trick, and it is beneath you. Try help."
+pub const nothing_to_undo = "There is nothing to undo. Your record is spotless."
+pub const no_trip_to_undo = "There is no trip on your record."
+pub const farewell = "You withdraw from public life. Kathmandu will have to manage."
+
+pub fn nothing_to_nose(direction: Direction) -> Text {
+  "There is no garland to the {direction}. You meant to sniff there anyway."
 }
 
 pub fn excuse(refusal: Refusal) -> Text {

@@ -33,7 +33,7 @@ data Reply {
 }
 
 fn Reply.tell_undone(edit self, count: Int) {
-  @log.add(:receipt("You have {count.with_noun("move", "moves")} struck from the record."))
+  @log.add(narrator.undone(count))
   @shows_map = true
 }
 
@@ -61,8 +61,7 @@ pub fn Session.respond(edit self, line: Str) -> Text {
   // Nothing that the player types makes the hints forget a route, or change one.
   claim @guide.memory.keeps_routes_of(old @guide.memory)
 
-  wishes = commands.parse(line)
-    else return paragraphs(["You do not know that trick, and it is beneath you. Try help."])
+  wishes = commands.parse(line) else return paragraphs([narrator.unknown_command])
 
   var reply = Reply {}
   for command in wishes {
@@ -102,10 +101,10 @@ fn Session.obey(edit self, command: Command, edit reply: Reply) {
     :undo_trip => @undo_trip(edit reply)
     :restart => {
       @game.restart()
-      reply.log.add(:receipt("That was a rehearsal."))
+      reply.log.add(narrator.restarted)
       reply.shows_map = true
     }
-    :hint => reply.log.add(:receipt(@guide.advise(@game).message()))
+    :hint => reply.log.add(narrator.advice(@guide.advise(@game)))
     :look => reply.shows_map = true
     :reach => {
       reply.shows_map = true
@@ -114,7 +113,7 @@ fn Session.obey(edit self, command: Command, edit reply: Reply) {
     :help => reply.shows_help = true
     :quit => {
       @has_quit = true
-      reply.stop("You withdraw from public life. Kathmandu will have to manage.")
+      reply.stop(narrator.farewell)
     }
   }
 }
@@ -127,11 +126,9 @@ fn Session.play(edit self, move: Move, edit reply: Reply) {
 
 fn Session.travel(edit self, goal: Goal, edit reply: Reply) {
   way = @game.travel(goal) catch obstacle { return reply.stop(narrator.trip_excuse(obstacle)) }
-  if way.is_empty() {
-    return reply.log.add(:remark("You are already there, and it is the better for it."))
-  }
+  if way.is_empty() { return reply.log.add(narrator.already_there) }
 
-  reply.log.add(:receipt("You set out in state:\n{commands.spell(way)}"))
+  reply.log.add(narrator.setting_out(way))
   snapshots = @game.past.last_items(way.size) + [@game.now]
   for i, move in way {
     @narrate(snapshots[i].scene, move, snapshots[i + 1].scene, edit reply)
@@ -146,7 +143,7 @@ fn Session.narrate(self, before: Scene, move: Move, after: Scene, edit reply: Re
 fn Session.nose(edit self, direction: Direction, edit reply: Reply) {
   scene = @game.now.scene
   if not scene.is_asleep and scene.heap_size(scene.dog.toward(direction)) == 0 {
-    return reply.stop("There is no garland to the {direction}. You meant to sniff there anyway.")
+    return reply.stop(narrator.nothing_to_nose(direction))
   }
 
   @play(:walk(direction), edit reply)
@@ -155,15 +152,12 @@ fn Session.nose(edit self, direction: Direction, edit reply: Reply) {
 fn Session.undo(edit self, count: Int, edit reply: Reply) {
   var undone = 0
   while undone < count and @game.undo() { undone += 1 }
-  if undone == 0 {
-    return reply.stop("There is nothing to undo. Your record is spotless.")
-  }
-
+  if undone == 0 { return reply.stop(narrator.nothing_to_undo) }
   reply.tell_undone(undone)
 }
 
 fn Session.undo_trip(edit self, edit reply: Reply) {
-  undone = @game.undo_trip() else return reply.stop("There is no trip on your record.")
+  undone = @game.undo_trip() else return reply.stop(narrator.no_trip_to_undo)
   reply.tell_undone(undone)
 }
 
