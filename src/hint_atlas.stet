@@ -20,14 +20,15 @@ pub type Atlas {
   claim @pages.size == @scenes.size
   claim every at, page in @pages { describes(page, @scenes.key_at(at), @outlines, @streets) }
   claim every at, page in @pages {
-    every i, exit in page.exits { is_right(exit, @streets, @scenes, at, all_moves[i]) }
+    every i, exit in page.exits { matches_the_move(exit, @streets, @scenes, at, all_moves[i]) }
   }
 
 pub fn Atlas.new(streets: Streets) -> Atlas {
   Atlas { streets, scenes: Set(), outlines: Set(), pages: [] }
 }
 
-// A page and its scene take about a kilobyte, so an atlas starts afresh once it has `most_pages`.
+// Takes find_route's steps and gives its answer, but reads each move's outcome from the atlas. A
+// page and its scene take about a kilobyte, so an atlas starts afresh once it has `most_pages`.
 pub fn find_route_by_atlas(
   streets: Streets,
   start: Scene,
@@ -40,92 +41,45 @@ pub fn find_route_by_atlas(
 
   if atlas.pages.size > most_pages { atlas = Atlas(streets) }
   first = atlas.number(start)
-  var marks = List<Bool>(), footprints = List<Footprint>(), queue = Deque<(Size, Size?)>()
-  _ = atlas.mark(edit marks, first)
-  queue.push_back((first, none))
+  var frontier = Frontier(atlas, first), footprints = List<Footprint>()
 
+  // The proof: after `n` scenes and `i` moves, this search has got just as far as find_route has.
   spec does_return = find_route(streets, start) returns _
-
-  // These are what find_route has seen and queued, after it has taken n scenes from its queue.
   spec var n = 0
-  spec var seen: [Outline] = [atlas.outlines.key_at(atlas.pages[first].outline)]
-  spec var plain: [(Scene, Size?)] = [(start, none)]
-  while queue.pop_front() is some((at, previous)) {
-    invariant identical(atlas.streets, streets)
-    invariant are_marks_of(atlas.outlines, marks, seen)
-    invariant is_queue_of(atlas.scenes, queue.items(), plain)
+  while frontier.pop(atlas) is some((at, previous)) {
+    invariant identical(atlas.streets, streets) and frontier.is_numbered_by(atlas)
     invariant if does_return {
-      identical(footprints, find_route.given(streets, start).after(n).footprints)
-        and identical(seen, find_route.given(streets, start).after(n).seen.keys())
-        and identical(plain, find_route.given(streets, start).after(n).queue.items())
+      is_level_with(find_route.given(streets, start).after(n).progress, frontier, footprints)
     }
 
-    proof popping(atlas.scenes, at, previous, queue.items(), plain)
-    spec scene = plain[0].0
-    spec plain = plain[1..]
+    spec scene = atlas.scenes.key_at(at)
     for i, move in all_moves {
-      invariant identical(atlas.streets, streets)
+      invariant identical(atlas.streets, streets) and frontier.is_numbered_by(atlas)
       invariant at < atlas.scenes.size and identical(atlas.scenes.key_at(at), scene)
-      invariant are_marks_of(atlas.outlines, marks, seen)
-      invariant is_queue_of(atlas.scenes, queue.items(), plain)
       invariant if does_return {
-        identical(footprints, find_route.given(streets, start).after(n, i).footprints)
-          and identical(seen, find_route.given(streets, start).after(n, i).seen.keys())
-          and identical(plain, find_route.given(streets, start).after(n, i).queue.items())
+        is_level_with(find_route.given(streets, start).after(n, i).progress, frontier, footprints)
       }
 
-      spec before = atlas
-      exit = atlas.exit(at, i)
-      proof more_outlines(before.outlines, atlas.outlines, marks, seen)
-      proof more_scenes(before.scenes, atlas.scenes, at, queue.items(), plain)
-      next = exit else continue
-
-      spec after = atlas.scenes.key_at(next)
-      prove identical(next_scene(streets, scene, move), some(after))
+      next = atlas.exit(at, i) else continue
       is_asleep = atlas.pages[next].is_asleep
-      prove is_asleep == after.is_asleep
-      spec old_marks = marks
-      spec number = atlas.pages[next].outline
-      prove number < atlas.outlines.size
-        and atlas.outlines.key_at(number) == outline(streets, after)
-      is_new = atlas.mark(edit marks, next)
-      proof marking(atlas.outlines, number, old_marks, marks, seen)
-      prove is_new == not seen.has(outline(streets, after))
-      prove if does_return {
-        is_new == not find_route.given(streets, start).after(n, i).seen.has(outline(streets, after))
-      } by {
-        has_key(find_route.given(streets, start).after(n, i).seen, outline(streets, after))
-      }
 
+      // find_route comes to the same scene here, so both searches stop at the same move.
+      prove identical(next_scene(streets, scene, move), some(atlas.scenes.key_at(next)))
+      prove is_asleep == atlas.scenes.key_at(next).is_asleep
+
+      is_new = frontier.mark(atlas, next)
       if not is_new and not is_asleep { continue }
 
       latest = footprints.size
       footprints.push(Footprint { move, previous })
       if is_asleep { return retrace(footprints, latest) }
-      proof pushing(atlas.scenes, queue.items(), plain, next, latest)
-      queue.push_back((next, latest))
-      spec seen = seen + [atlas.outlines.key_at(number)]
-      spec plain = plain + [(after, some(latest))]
-      prove if does_return {
-        identical(seen, find_route.given(streets, start).after(n, i + 1).seen.keys())
-      }
+      frontier.push(atlas, next, latest)
     }
 
     spec n += 1
   }
 
   none
-}
-
-// Marks a scene's outline. Returns false if it was already marked.
-fn Atlas.mark(self, edit marks: List<Bool>, at: Size) -> Bool {
-  claim result == not is_marked(old marks, @pages[at].outline)
-  claim adds_mark(old marks, marks, @pages[at].outline)
-  claim result or identical(marks, old marks)
-
-  number = @pages[at].outline
-  if number >= marks.size { marks.grow_to(number + 1, false) }
-  not replace(edit marks[number], true)
 }
 
 // Returns the number of the scene that all_moves[i] leads to, if the search tries that move here.
@@ -138,6 +92,13 @@ fn Atlas.exit(edit self, at: Size, i: Size) -> Size? {
     next_scene(@streets, (old @scenes).key_at(at), all_moves[i]) is none
   }
 
+  // A search that's under way can go on with the numbers that it has.
+  claim every frontier: Frontier {
+    if frontier.is_numbered_by(old self) { frontier.is_numbered_by(self) }
+  } by {
+    new_pages_change_no_number(old self, self, frontier)
+  }
+
   if @pages[at].exits[i] is :untried { @try_exit(at, i) }
   if @pages[at].exits[i] is :to(next) { next } else { none }
 }
@@ -145,6 +106,7 @@ fn Atlas.exit(edit self, at: Size, i: Size) -> Size? {
 fn Atlas.try_exit(edit self, at: Size, i: Size) {
   claim @extends(old self) and @pages[at].exits[i] is not :untried
 
+  hint.no_inline()  // This is the rare path, and would slow the search's inner loop down.
   exit: Exit = if next_scene(@streets, @scenes.key_at(at), all_moves[i]) is some(next) {
     :to(@number(next))
   } else {

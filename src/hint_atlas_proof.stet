@@ -1,13 +1,22 @@
 // How an atlas's numbers stand for the scenes and outlines of find_route.
 part of neighborhood_search
 
+// Says whether a page has this scene's outline, and whether the dog is asleep there.
 spec fn describes(page: Page, scene: Scene, outlines: Set<Outline>, streets: Streets) -> Bool {
   page.is_asleep == scene.is_asleep
     and page.outline < outlines.size
     and outlines.key_at(page.outline) == outline(streets, scene)
 }
 
-spec fn is_right(exit: Exit, streets: Streets, scenes: Set<Scene>, at: Int, move: Move) -> Bool {
+// Says whether an exit that has been tried leads where this move does, from the scene numbered
+// `at`.
+spec fn matches_the_move(
+  exit: Exit,
+  streets: Streets,
+  scenes: Set<Scene>,
+  at: Int,
+  move: Move,
+) -> Bool {
   match exit {
     :untried => true
     :closed => next_scene(streets, scenes.key_at(at), move) is none
@@ -30,11 +39,6 @@ spec fn starts_with<K: Key>(set: Set<K>, before: Set<K>) -> Bool {
 
 spec fn is_marked(marks: [Bool], at: Int) -> Bool { 0 <= at < marks.size and marks[at] }
 
-spec fn adds_mark(before: [Bool], after: [Bool], number: Int) -> Bool {
-  after.size == max(before.size, number + 1)
-    and every at in 0..after.size { after[at] == (at == number or is_marked(before, at)) }
-}
-
 // Says whether these are the marks of just the outlines that have been seen.
 spec fn are_marks_of(outlines: Set<Outline>, marks: [Bool], seen: [Outline]) -> Bool {
   opaque
@@ -53,70 +57,16 @@ spec fn is_queue_of(scenes: Set<Scene>, queue: [(Size, Size?)], plain: [(Scene, 
   }
 }
 
-proof fn popping(
-  scenes: Set<Scene>,
-  at: Size,
-  previous: Size?,
-  queue: [(Size, Size?)],
-  plain: [(Scene, Size?)],
-) {
-  require is_queue_of(scenes, [(at, previous)] + queue, plain)
-
-  claim plain.size > 0
-  claim at < scenes.size
-  claim identical(scenes.key_at(at), plain[0].0)
-  claim previous == plain[0].1
-  claim is_queue_of(scenes, queue, plain[1..])
+// Says whether a search through an atlas has seen, queued and stepped on just what find_route has.
+spec fn is_level_with(plain: Progress, frontier: Frontier, footprints: [Footprint]) -> Bool {
+  identical(footprints, plain.footprints)
+    and identical(frontier.waiting, plain.queue.items())
+    and every key: Outline { frontier.seen.has(key) == plain.seen.has(key) }
 }
 
-proof fn pushing(
-  scenes: Set<Scene>,
-  queue: [(Size, Size?)],
-  plain: [(Scene, Size?)],
-  next: Size,
-  previous: Size?,
-) {
-  require is_queue_of(scenes, queue, plain) and next < scenes.size
+// An atlas only adds to its pages, so what a frontier has marked and queued keeps its meaning.
+proof fn new_pages_change_no_number(before: Atlas, atlas: Atlas, frontier: Frontier) {
+  require atlas.extends(before) and frontier.is_numbered_by(before)
 
-  claim is_queue_of(scenes, queue + [(next, previous)], plain + [(scenes.key_at(next), previous)])
+  claim frontier.is_numbered_by(atlas)
 }
-
-proof fn more_scenes(
-  before: Set<Scene>,
-  scenes: Set<Scene>,
-  at: Size,
-  queue: [(Size, Size?)],
-  plain: [(Scene, Size?)],
-) {
-  require starts_with(scenes, before) and is_queue_of(before, queue, plain) and at < before.size
-
-  claim at < scenes.size and identical(scenes.key_at(at), before.key_at(at))
-  claim is_queue_of(scenes, queue, plain)
-}
-
-proof fn more_outlines(
-  before: Set<Outline>,
-  outlines: Set<Outline>,
-  marks: [Bool],
-  seen: [Outline],
-) {
-  require starts_with(outlines, before) and are_marks_of(before, marks, seen)
-
-  claim are_marks_of(outlines, marks, seen)
-}
-
-proof fn marking(
-  outlines: Set<Outline>,
-  number: Size,
-  before: [Bool],
-  marks: [Bool],
-  seen: [Outline],
-) {
-  require number < outlines.size and are_marks_of(outlines, before, seen)
-  require adds_mark(before, marks, number)
-
-  claim is_marked(before, number) == seen.has(outlines.key_at(number))
-  claim are_marks_of(outlines, marks, seen + [outlines.key_at(number)])
-}
-
-proof fn has_key(seen: Set<Outline>, key: Outline) { claim seen.has(key) == seen.keys().has(key) }

@@ -3,8 +3,9 @@
 // moves and some scenes, so it can miss a route, or a shorter one.
 //
 // Any change to what it finds changes the neighborhood that a seed gives.
-part hint_atlas, hint_atlas_proof
+part hint_atlas, hint_atlas_frontier, hint_atlas_proof
 
+import hint
 import ./grid { Direction, Spot }
 import ./scene { Move, Scene, all_moves }
 import ./streets { Streets }
@@ -70,21 +71,24 @@ fn retrace(footprints: [Footprint], last: Size) -> List<Move> {
   route.reversed()
 }
 
+// How far a search has got. Each scene in the queue comes with the footprint that led to it.
+data Progress { seen: Set<Outline>, footprints: List<Footprint>, queue: Deque<(Scene, Size?)> }
+
 pub fn find_route(streets: Streets, start: Scene) -> List<Move>? {
-  var seen = Set.of([outline(streets, start)]), footprints = List<Footprint>()
-  var queue = Deque<(Scene, Size?)>()
-  queue.push_back((start, none))
-  while queue.pop_front() is some((scene, previous)) {
+  var progress = Progress { seen: Set(), footprints: [], queue: Deque() }
+  progress.seen.add(outline(streets, start))
+  progress.queue.push_back((start, none))
+  while progress.queue.pop_front() is some((scene, previous)) {
     for move in all_moves {
       next = next_scene(streets, scene, move) else continue
       key = outline(streets, next)
-      if seen.has(key) and not next.is_asleep { continue }
-      seen.add(key)
+      if progress.seen.has(key) and not next.is_asleep { continue }
+      progress.seen.add(key)
 
-      latest = footprints.size
-      footprints.push(Footprint { move, previous })
-      if next.is_asleep { return retrace(footprints, latest) }
-      queue.push_back((next, latest))
+      latest = progress.footprints.size
+      progress.footprints.push(Footprint { move, previous })
+      if next.is_asleep { return retrace(progress.footprints, latest) }
+      progress.queue.push_back((next, latest))
     }
   }
 
