@@ -1,14 +1,10 @@
 #!/usr/bin/env python3
 """Times the built program's hints, in long games that have been stuck from early on."""
-import os
 import random
 import resource
-import signal
-import subprocess
 
-from playthrough import MAP_ROW, SETTING_OUT, say
+from player import HINT_SECONDS, MAP_ROW, SETTING_OUT, Game
 
-SECONDS_ALLOWED = 5
 NO_WAY = "You see no way to bed, though the city may be hiding one."
 
 # This makes 1,496 moves in neighborhood 701, and noses a garland up and down column 11.
@@ -57,21 +53,19 @@ def nosings(view):
 
 def wander(seed, opening):
     """Returns a line that goes on for some 1,500 moves, to random squares and nosing garlands."""
-    command = [os.environ["PROGRAM"], str(seed)]
-    pipe = subprocess.PIPE
     rng = random.Random(seed)
-    with subprocess.Popen(command, stdin=pipe, stdout=pipe, encoding="utf-8") as game:
-        say(game, opening)
+    with Game(seed) as game:
+        game.say(opening)
         typed, moves = [opening], 0
         while moves < 1500:
-            choices = nosings(say(game, "look")) if rng.random() < 0.3 else []
+            choices = nosings(game.say("look")) if rng.random() < 0.3 else []
             line = rng.choice(choices or [f"go {rng.randint(1, 19)} {rng.randint(1, 11)}"])
             for phrase in line.split(", "):
-                reply = say(game, phrase)
+                reply = game.say(phrase)
                 if not MAP_ROW.search(reply):
                     break
-                if phrase in STEPS and say(game, "reach").count(" o ") < 30:
-                    say(game, "undo")  # The garland would have shut the dog in.
+                if phrase in STEPS and game.say("reach").count(" o ") < 30:
+                    game.say("undo")  # The garland would have shut the dog in.
                     break
                 typed.append(phrase)
                 way = reply.partition(SETTING_OUT)[2].partition("\n")[0] or phrase
@@ -82,17 +76,16 @@ def wander(seed, opening):
 def check_hint(seed, line, count):
     """Plays a line and asks for a hint. Counts CPU time, since the machine may be busy."""
     before = resource.getrusage(resource.RUSAGE_CHILDREN)
-    command = [os.environ["PROGRAM"], str(seed)]
-    shown = subprocess.check_output(command, input=f"{line}\nhint\n", encoding="utf-8")
+    with Game(seed) as game:
+        game.say(line)
+        shown = game.say("hint")
     after = resource.getrusage(resource.RUSAGE_CHILDREN)
     seconds = after.ru_utime + after.ru_stime - before.ru_utime - before.ru_stime
     assert shown.endswith(f"\n{NO_WAY} Try: undo {count}\n\n"), (seed, shown[-80:])
-    assert seconds <= SECONDS_ALLOWED, f"a hint took {seconds:.1f} s in neighborhood {seed}"
+    assert seconds <= HINT_SECONDS, f"a hint took {seconds:.1f} s in neighborhood {seed}"
 
 
 if __name__ == "__main__":
-    signal.alarm(300)
-
     check_hint(701, WANDERING, 1464)
     for seed, slip, count in SLIPS:
         check_hint(seed, wander(seed, slip), count)

@@ -1,103 +1,79 @@
 #!/usr/bin/env python3
 """Plays the built program through pipes, a line at a time, by typing what its hints say."""
 import hashlib
-import os
 import random
 import re
-import signal
-import subprocess
 import time
 
-UNKNOWN = "You do not know that trick"
-SETTING_OUT = "You set out in state:\n"
+from player import MAP_ROW, SETTING_OUT, Game
+
 STATUS = re.compile(r"Width (\d), .* (\d) worn, (\d) to come, (\d) loose, (\d)/3 on shy dogs")
-MAP_ROW = re.compile(r"█.*█")
 OPENING = re.compile(r"=1=|\)\d\(|\+\d\+")
 MARKED = {"   ": " o ", " . ": " o ", "zZz": "zoz", "*Zz": "*oz"}
 
 
-def say(game, line):
-    """Types a line, and then some nonsense, whose reply marks the end of the line's own."""
-    game.stdin.write(line + "\nbark\n")
-    game.stdin.flush()
-    reply = ""
-    while not (printed := game.stdout.readline()).startswith(UNKNOWN):
-        assert printed, "the game ended early"
-        assert len(printed) <= 80 or reply.endswith(SETTING_OUT), printed
-        reply += printed
-    return reply
-
-
 def play(seed, opening="look"):
     """Plays to the end, and returns the first map and the cat's time."""
-    command = [os.environ["PROGRAM"], str(seed)]
-    pipe = subprocess.PIPE
-    with subprocess.Popen(command, stdin=pipe, stdout=pipe, encoding="utf-8") as game:
+    with Game(seed) as game:
         # Besides the gate at home and the bedroom door, each of these seeds has five obstacles.
-        first_map = MAP_ROW.findall(say(game, ""))[:13]
+        first_map = MAP_ROW.findall(game.say(""))[:13]
         assert len(OPENING.findall("".join(first_map))) == 2 + 5, (seed, first_map)
-        say(game, opening)
+        game.say(opening)
         for _ in range(9):
             asked = time.monotonic()
-            advice = say(game, "hint").split(":")[1]
+            advice = game.say("hint").split(":")[1]
             assert time.monotonic() - asked < 20, seed  # A few seconds, on a slow and busy machine.
-            reply = say(game, " ".join(advice.split()))
+            reply = game.say(" ".join(advice.split()))
             width, *garlands = map(int, STATUS.search(reply).groups())
             assert sum(garlands) == 7 and width == garlands[0] + 1, (seed, reply)
             assert f"@{width}" in reply and reply.count(":0:") == 3, (seed, reply)
             if "Minutes slept" in reply:
                 break
         assert "Minutes slept" in reply and reply.count("(d)") == 3, (seed, reply)
-        game.communicate("quit\n")
-        assert game.returncode == 0
         return "".join(first_map) + re.search(r"done in \d+", reply).group()
 
 
 def travel(seed):
     """Takes random trips in one game, types their moves in another, and then undoes each trip."""
-    command = [os.environ["PROGRAM"], str(seed)]
-    pipes = dict(stdin=subprocess.PIPE, stdout=subprocess.PIPE, encoding="utf-8")
     rng = random.Random(seed)
-    with subprocess.Popen(command, **pipes) as game, subprocess.Popen(command, **pipes) as typist:
-        assert say(game, "") == say(typist, "")
+    with Game(seed) as game, Game(seed) as typist:
+        assert game.say("") == typist.say("")
         departures = []
         for _ in range(200):
             square = f"{rng.randint(1, 19)} {rng.randint(1, 11)}"
             trip = rng.choice([f"go {square}", "go bed", f"visit {rng.choice('ksmtrbh')}", "deliver"])
-            before = say(game, "look")
-            view, set_out, log = say(game, trip).partition(SETTING_OUT)
+            before = game.say("look")
+            view, set_out, log = game.say(trip).partition(SETTING_OUT)
             if set_out:
                 moves, _, story = log.partition("\n")
-                assert (view + story).strip() == say(typist, moves).strip(), (seed, trip)
+                assert (view + story).strip() == typist.say(moves).strip(), (seed, trip)
                 departures.append(before)
             else:
-                assert say(game, "look") == before, (seed, trip)
+                assert game.say("look") == before, (seed, trip)
         assert departures, seed
         for before in reversed(departures):
-            assert say(game, "undo trip").startswith(before), seed
-        assert say(game, "undo trip").strip() == "There is no trip on your record."
+            assert game.say("undo trip").startswith(before), seed
+        assert game.say("undo trip").strip() == "There is no trip on your record."
 
 
 def reach(seed):
     """Plays at random, and checks each marked map by trying a go to every square of it.
 
     Returns the plain symbols of the squares that the dog got to."""
-    command = [os.environ["PROGRAM"], str(seed)]
-    pipe = subprocess.PIPE
     rng = random.Random(seed)
     reached = set()
-    with subprocess.Popen(command, stdin=pipe, stdout=pipe, encoding="utf-8") as game:
+    with Game(seed) as game:
         for _ in range(8):
             visits = [f"visit {initial}" for initial in rng.sample("ksmtrbh", 3)]
             others = rng.choices(["go bed", "deliver", "wriggle", *"nesw"], k=3)
-            say(game, "\n".join(visits + others))
-            plain, marked = say(game, "look"), say(game, "reach")
-            assert say(game, "look") == plain, seed
+            game.say("\n".join(visits + others))
+            plain, marked = game.say("look"), game.say("reach")
+            assert game.say("look") == plain, seed
             expected = list(plain)
             for y, row in enumerate(MAP_ROW.finditer(plain)):
                 for x, at in enumerate(range(row.start(), row.end(), 3)):
-                    if SETTING_OUT in say(game, f"go {x} {y}"):
-                        say(game, "undo trip")
+                    if SETTING_OUT in game.say(f"go {x} {y}"):
+                        game.say("undo trip")
                         symbol = plain[at : at + 3]
                         expected[at : at + 3] = MARKED.get(symbol, symbol)
                         reached.add(symbol)
@@ -106,8 +82,6 @@ def reach(seed):
 
 
 if __name__ == "__main__":
-    signal.alarm(300)
-
     # Players pass seeds on, so each has to keep its map and the cat's time.
     places = "".join(play(seed) for seed in [*range(40), -1, -(2**63), 2**63 - 1])
     digest = hashlib.sha256(places.encode()).hexdigest()
