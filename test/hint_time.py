@@ -73,7 +73,7 @@ def wander(seed, opening):
     return ", ".join(typed)
 
 
-def check_hint(seed, line, count):
+def check_hint_time(seed, line, count):
     """Plays a line and asks for a hint. Counts CPU time, since the machine may be busy."""
     before = resource.getrusage(resource.RUSAGE_CHILDREN)
     with Game(seed) as game:
@@ -86,6 +86,6 @@ def check_hint(seed, line, count):
 
 
 if __name__ == "__main__":
-    check_hint(701, WANDERING, 1464)
+    check_hint_time(701, WANDERING, 1464)
     for seed, slip, count in SLIPS:
-        check_hint(seed, wander(seed, slip), count)
+        check_hint_time(seed, wander(seed, slip), count)
