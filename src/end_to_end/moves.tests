@@ -5,7 +5,7 @@ import ./transcripts { log_of, output_of }
 with scenarios
 
 // Players pass seeds on, so a change to what a seed generates shouldn't go unnoticed.
-test "neighborhood 4 plays as README.md shows" {
+test "a walk in neighborhood 4 prints this map and log" {
   shown = """
         1  2  3  4  5  6  7  8  9 10 11 12 13 14 15 16 17 18 19
     ███████████████████████████████████████████████████████████████
