@@ -78,7 +78,6 @@ fn HintSearch.route_with_walk_round(edit self, start: Scene, memory: RouteMemory
   while done < @walked.size {
     // The scenes from `done` on are the queue.
     invariant done <= @walked.size and @walked.has(start)
-    invariant identical(@atlas.streets, @streets)
 
     // Nothing before them has opened a route, so an empty queue means a dead end.
     invariant have_no_route(@streets, @searched) and lead_nowhere(@streets, memory, @walked, done)
@@ -87,7 +86,6 @@ fn HintSearch.route_with_walk_round(edit self, start: Scene, memory: RouteMemory
     for i, move in all_moves {
       invariant done < @walked.size and @walked.key_at(done) == scene and @walked.has(start)
       invariant have_no_route(@streets, @searched) and lead_nowhere(@streets, memory, @walked, done)
-      invariant identical(@atlas.streets, @streets)
       invariant every j in 0..i {
         gains_nothing(@streets, memory, @walked, scene, all_moves[j])
       }
