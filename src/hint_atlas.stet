@@ -4,11 +4,11 @@
 // Only hints use this. It's a part of find_route's module because it takes the same private steps.
 part of neighborhood_search
 
-// Where a move leads. `to` has the number of the next scene.
-type Exit = untried | closed | to(Size)
+// The number of the scene that each of all_moves leads to, if find_route tries it and it's allowed.
+type Exits = [Size?; 10]
 
-// What's known of one scene. There's an exit for each of all_moves.
-data Page { outline: Size, is_asleep: Bool, exits: [Exit; 10] }
+// What's known of one scene. It has no exits until a search first leaves it.
+data Page { outline: Size, is_asleep: Bool, exits: Exits? }
 
 // The number of a scene, or of an outline, is its position in the set.
 pub type Atlas {
@@ -20,7 +20,7 @@ pub type Atlas {
   claim @pages.size == @scenes.size
   claim every at, page in @pages { describes(page, @scenes.key_at(at), @outlines, @streets) }
   claim every at, page in @pages {
-    every i, exit in page.exits { matches_the_move(exit, @streets, @scenes, at, all_moves[i]) }
+    if page.exits is some(exits) { match_the_moves(exits, @streets, @scenes, at) }
   }
 
 pub fn Atlas.new(streets: Streets) -> Atlas {
@@ -53,18 +53,18 @@ pub fn find_route_by_atlas(
     }
 
     spec scene = atlas.scenes.key_at(at)
+    exits = atlas.exits(at)
     for i, move in all_moves {
-      invariant identical(atlas.streets, streets) and frontier.is_numbered_by(atlas)
-      invariant at < atlas.scenes.size and identical(atlas.scenes.key_at(at), scene)
+      invariant frontier.is_numbered_by(atlas) and identical(atlas.scenes.key_at(at), scene)
       invariant if does_return {
         is_level_with(find_route.given(streets, start).after(n, i).progress, frontier, footprints)
       }
 
-      next = atlas.exit(at, i) else continue
-      is_asleep = atlas.pages[next].is_asleep
-
-      // find_route comes to the same scene here, so both searches stop at the same move.
+      // find_route skips the same moves, comes to the same scenes, and stops at the same one.
+      prove matches_the_move(exits[i], streets, atlas.scenes, at, move)
+      next = exits[i] else continue
       prove identical(next_scene(streets, scene, move), some(atlas.scenes.key_at(next)))
+      is_asleep = atlas.pages[next].is_asleep
       prove is_asleep == atlas.scenes.key_at(next).is_asleep
 
       is_new = frontier.mark(atlas, next)
@@ -82,15 +82,9 @@ pub fn find_route_by_atlas(
   none
 }
 
-// Returns the number of the scene that all_moves[i] leads to, if the search tries that move here.
-fn Atlas.exit(edit self, at: Size, i: Size) -> Size? {
-  claim identical(@streets, old @streets) and @extends(old self)
-  claim if result is some(next) {
-    next < @scenes.size
-      and next_scene(@streets, (old @scenes).key_at(at), all_moves[i]) == @scenes.key_at(next)
-  } else {
-    next_scene(@streets, (old @scenes).key_at(at), all_moves[i]) is none
-  }
+// Returns a scene's exits, and plays its moves if no search has left it before.
+fn Atlas.exits(edit self, at: Size) -> Exits {
+  claim @extends(old self) and match_the_moves(result, @streets, @scenes, at)
 
   // A search that's under way can go on with the numbers that it has.
   claim every frontier: Frontier {
@@ -99,21 +93,28 @@ fn Atlas.exit(edit self, at: Size, i: Size) -> Size? {
     new_pages_change_no_number(old self, self, frontier)
   }
 
-  if @pages[at].exits[i] is :untried { @try_exit(at, i) }
-  if @pages[at].exits[i] is :to(next) { next } else { none }
+  @pages[at].exits else @play_moves(at)
 }
 
-fn Atlas.try_exit(edit self, at: Size, i: Size) {
-  claim @extends(old self) and @pages[at].exits[i] is not :untried
+fn Atlas.play_moves(edit self, at: Size) -> Exits {
+  claim @extends(old self) and match_the_moves(result, @streets, @scenes, at)
 
-  hint.no_inline()  // This is the rare path, and would slow the search's inner loop down.
-  exit: Exit = if next_scene(@streets, @scenes.key_at(at), all_moves[i]) is some(next) {
-    :to(@number(next))
-  } else {
-    :closed
+  var exits: Exits = [none; 10]
+  for i, move in all_moves {
+    invariant @extends(old self)
+    invariant every j in 0..i {
+      matches_the_move(exits[j], @streets, @scenes, at, all_moves[j])
+    }
+
+    exits[i] = if next_scene(@streets, @scenes.key_at(at), move) is some(next) {
+      @number(next)
+    } else {
+      none
+    }
   }
 
-  @pages[at].exits[i] = exit
+  @pages[at].exits = exits
+  exits
 }
 
 fn Atlas.number(edit self, take scene: Scene) -> Size {
@@ -124,7 +125,7 @@ fn Atlas.number(edit self, take scene: Scene) -> Size {
   key = outline(@streets, scene)
   @outlines.add(key)
   number = @outlines.position(key) else panic("it has just been added")
-  @pages.push(Page { outline: number, is_asleep: scene.is_asleep, exits: [Exit.untried; 10] })
+  @pages.push(Page { outline: number, is_asleep: scene.is_asleep, exits: none })
   @scenes.put(scene)
   @scenes.size - 1
 }

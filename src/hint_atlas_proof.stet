@@ -8,20 +8,22 @@ spec fn describes(page: Page, scene: Scene, outlines: Set<Outline>, streets: Str
     and outlines.key_at(page.outline) == outline(streets, scene)
 }
 
-// Says whether an exit that has been tried leads where this move does, from the scene numbered
-// `at`.
+// Says whether each exit leads where its move does, from the scene numbered `at`.
+spec fn match_the_moves(exits: Exits, streets: Streets, scenes: Set<Scene>, at: Int) -> Bool {
+  every i, exit in exits { matches_the_move(exit, streets, scenes, at, all_moves[i]) }
+}
+
 spec fn matches_the_move(
-  exit: Exit,
+  exit: Size?,
   streets: Streets,
   scenes: Set<Scene>,
   at: Int,
   move: Move,
 ) -> Bool {
-  match exit {
-    :untried => true
-    :closed => next_scene(streets, scenes.key_at(at), move) is none
-    :to(next) =>
-      next < scenes.size and next_scene(streets, scenes.key_at(at), move) == scenes.key_at(next)
+  if exit is some(next) {
+    next < scenes.size and next_scene(streets, scenes.key_at(at), move) == scenes.key_at(next)
+  } else {
+    next_scene(streets, scenes.key_at(at), move) is none
   }
 }
 

@@ -5,7 +5,6 @@
 // Any change to what it finds changes the neighborhood that a seed gives.
 part hint_atlas, hint_atlas_frontier, hint_atlas_proof
 
-import hint
 import ./grid { Direction, Spot }
 import ./scene { Move, Scene, all_moves }
 import ./streets { Streets }
