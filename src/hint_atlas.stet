@@ -101,7 +101,6 @@ fn Atlas.play_moves(edit self, at: Size) -> Exits {
 
   var exits: Exits = [none; 10]
   for i, move in all_moves {
-    invariant @extends(old self)
     invariant every j in 0..i {
       matches_the_move(exits[j], @streets, @scenes, at, all_moves[j])
     }
