@@ -38,34 +38,38 @@ table delivery(still_waiting: Int) -> Str {
 
 // Tells what happened in one turn. An uneventful step gets no entries.
 pub fn narrate(streets: Streets, before: Scene, move: Move, after: Scene) -> List<Entry> {
-  deeds: List<Text> = match move {
+  deeds: List<Entry> = match move {
     :walk(_) => passing(streets.at(after.dog), after.width()) + nosing(before, after)
-    :wriggle(_) => ["You wriggle backward out of a garland. It is a kind of abdication."]
-    :wait => ["You make yourself available."]
-    :sleep => ["You turn around three times and lie down. The festival may now conclude."]
+    :wriggle(_) => [:remark("You wriggle backward out of a garland. It is a kind of abdication.")]
+    :wait => [:remark("You make yourself available.")]
+    :sleep => [:remark("You turn around three times and lie down. The festival may now conclude.")]
   }
 
-  deeds.map(deed => Entry.remark(deed)) + attentions(streets, before, after)
+  deeds + attentions(streets, before, after)
 }
 
-fn passing(tile: Tile, width: Int) -> List<Text> {
+fn passing(tile: Tile, width: Int) -> List<Entry> {
   match tile {
-    :gate => ["You slide under the gate, incognito."]
-    :alley(widest) if widest == width => ["The alley is just able to contain your importance."]
-    :alley(_) => ["The alley has room to spare. It was expecting more of your retinue."]
-    :door(_) => ["You are waved through the front door. They must have been waiting all year."]
-    :bed => ["A mat in the sun, clearly put here for you. You could sleep."]
+    :gate => [:remark("You slide under the gate, incognito.")]
+    :alley(widest) if widest == width => [
+      :remark("The alley is just able to contain your importance."),
+    ]
+    :alley(_) => [:remark("The alley has room to spare. It was expecting more of your retinue.")]
+    :door(_) => [
+      :remark("You are waved through the front door. They must have been waiting all year."),
+    ]
+    :bed => [:remark("A mat in the sun, clearly put here for you. You could sleep.")]
     :wall | :lane | :courtyard | :gap | :den => []
   }
 }
 
-fn nosing(before: Scene, after: Scene) -> List<Text> {
+fn nosing(before: Scene, after: Scene) -> List<Entry> {
   if is_delivery(before, after) {
-    ["You nose a garland through the gap. {delivery(after.shy_dogs_waiting())}"]
+    [:remark("You nose a garland through the gap. {delivery(after.shy_dogs_waiting())}")]
   } else if after.ground.has(after.dog) {
-    ["The marigolds will go no farther that way. You stand over them, as intended."]
+    [:remark("The marigolds will go no farther that way. You stand over them, as intended.")]
   } else if before.ground.has(after.dog) {
-    ["You nose the marigolds along. It is technically a procession."]
+    [:remark("You nose the marigolds along. It is technically a procession.")]
   } else {
     []
   }
